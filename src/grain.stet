@@ -1,0 +1,78 @@
+// Makes the heap of grains that the larva chooses from.
+import math { tau }
+import random
+import ./outline { Outline }
+import ./shape { Shape, Vector }
+
+// Each mineral breaks in its own way. `slimness` is the least width, as a percentage of length.
+pub table Mineral | fewest_corners: Int | most_corners: Int | slimness: Int {
+  quartz          | 5                   | 7                 | 65
+  granite         | 6                   | 9                 | 70
+  sandstone       | 8                   | 11                | 70
+  jasper          | 6                   | 9                 | 62
+  garnet          | 6                   | 8                 | 88
+  olivine         | 6                   | 9                 | 68
+  turquoise       | 8                   | 11                | 68
+  slate           | 5                   | 7                 | 50
+  basalt          | 6                   | 9                 | 70
+  pyrite          | 5                   | 6                 | 85
+}
+
+// The outline has its center of mass at the origin.
+pub data Grain { number: Int, mineral: Mineral, outline: Outline }
+
+// What a heap is made of. The sizes are in micrometers. An entry that's repeated is drawn that much
+// more often.
+pub data Gravel { sizes: List<Int>, minerals: List<Mineral> }
+  where sizes.size > 0, minerals.size > 0
+
+pub fn Gravel.smallest(self) -> Int { @sizes.min() else panic("gravel has a size") }
+
+pub fn Gravel.largest(self) -> Int { @sizes.max() else panic("gravel has a size") }
+
+fn uniform(edit rng: random.Rng, low: F64, high: F64) -> F64 { low + (high - low) * rng.float() }
+
+// Corners that are taken in order around an ellipse always make a convex polygon. Each stays near
+// its own share of the turn, so that rounding can't dent the polygon, and it's never a sliver.
+fn chip(edit rng: random.Rng, mineral: Mineral) -> Shape {
+  count = rng.between(mineral.fewest_corners, mineral.most_corners)
+  width = uniform(edit rng, F64(mineral.slimness), F64(min(mineral.slimness + 25, 100))) / 100.0
+  start = rng.float()
+  turn = Vector.toward(tau * rng.float())
+  var corners = List<Vector>()
+  for at in 0..count {
+    spot = Vector.toward(tau * (start + (F64(at) + uniform(edit rng, -0.3, 0.3)) / F64(count)))
+    corners.push(Vector { x: spot.x, y: spot.y * width }.turned(turn))
+  }
+
+  Shape { corners }
+}
+
+// A grain depends only on the seed and its number, so a larger heap begins with the smaller one.
+fn Gravel.grain(self, seed: Int, number: Int) -> Grain {
+  var rng = random.stream(seed, number)
+  size = @sizes[rng.below(@sizes.size)]
+  mineral = @minerals[rng.below(@minerals.size)]
+  rough = chip(edit rng, mineral)
+  center = rough.center()
+
+  // This leaves a margin for rounding, so that the grain is within 80% to 100% of its size.
+  scale = F64(size) * uniform(edit rng, 0.802, 0.998) / rough.diameter()
+  Grain { number, mineral, outline: rough.mapped(it => it.minus(center).times(scale)).rounded() }
+}
+
+pub fn Gravel.heap_of(self, count: Size, seed: Int) -> List<Grain> {
+  List.filled_by(count, number => @grain(seed, number))
+}
+
+// Returns the smallest heap whose grains add up to this many square micrometers.
+pub fn Gravel.heap_covering(self, area: Int, seed: Int) -> List<Grain> {
+  var heap = List<Grain>(), covered = 0
+  while covered < area {
+    next = @grain(seed, heap.size)
+    covered += next.outline.area()
+    heap.push(next)
+  }
+
+  heap
+}
