@@ -1,0 +1,93 @@
+// The tube, slit along its seam and laid flat. A cone unrolls into a fan without stretching, so a
+// grain has the same shape on paper as on the tube.
+//
+// The origin is the middle of the starting rim, and y points toward the mouth. A place on the tube
+// is named by its `lap`, which goes from -0.5 to 0.5 between the two sides of the seam, and its
+// `height` along the wall. All lengths are in micrometers.
+import ./outline { Outline }
+import ./shape { Shape, Vector }
+
+// The fan's angle, in radians, is the tube's widening divided by its length. If it were much more
+// than this, the copies of the fan on either side would meet behind its tip.
+pub const widest_flare = 2
+
+// `tail` and `mouth` are the distances around the two ends.
+pub data Tube { tail: Int, mouth: Int, length: Int }
+  where 0 < tail <= mouth, length > 0, mouth - tail <= widest_flare * length
+
+// A view of the flat tube from one spot on it, with y pointing toward the mouth.
+pub data Frame { origin: Vector, turn: Vector }
+
+pub fn Frame.to_flat(self, local: Vector) -> Vector { local.turned(@turn).plus(@origin) }
+
+pub fn Frame.to_local(self, flat: Vector) -> Vector {
+  flat.minus(@origin).turned(Vector { x: @turn.x, y: -@turn.y })
+}
+
+// Returns the fan's angle, in radians.
+pub fn Tube.flare(self) -> F64 { F64(@mouth - @tail) / F64(@length) }
+
+pub fn Tube.area(self) -> Int { (@tail + @mouth) * @length / 2 }
+
+pub fn Tube.frame(self, lap: F64, height: F64 = 0.0) -> Frame {
+  angle = lap * @flare()
+  arc = lap * F64(@tail)
+  chord = if angle == 0.0 { arc } else { arc * (angle / 2.0).sin() / (angle / 2.0) }
+  on_rim = Frame { origin: Vector.toward(-angle / 2.0).times(chord), turn: Vector.toward(-angle) }
+  Frame { ..on_rim, origin: on_rim.to_flat(Vector { x: 0.0, y: height }) }
+}
+
+// This is the distance from the fan's tip, less the starting rim's. It's written in terms of the
+// rim's curvature, since a straight tube has no tip.
+pub fn Tube.height_of(self, flat: Vector) -> F64 {
+  curvature = @flare() / F64(@tail)
+  from_tip = Vector { x: curvature * flat.x, y: 1.0 + curvature * flat.y }
+  (curvature * flat.dot(flat) + 2.0 * flat.y) / (1.0 + from_tip.length())
+}
+
+// An outline on the tube, along with where it comes around again a lap earlier and a lap later.
+pub type Wrapped {
+  pub readonly here: Outline,
+  pub readonly earlier: Outline,
+  pub readonly later: Outline,
+}
+
+pub fn Tube.wrap(self, take here: Outline) -> Wrapped {
+  claim result.here == old here
+
+  flat = Shape.of(here)
+  lap = @frame(1.0)
+  Wrapped {
+    here,
+    earlier: flat.mapped(corner => lap.to_local(corner)).rounded(),
+    later: flat.mapped(corner => lap.to_flat(corner)).rounded(),
+  }
+}
+
+pub fn Wrapped.for_each_copy(self, visit: fn(Outline)) {
+  visit(@earlier)
+  visit(@here)
+  visit(@later)
+}
+
+const collar_pieces = 48
+pub const collar_depth = 1600.0
+
+// The starting rim is the top of a collar of straight pieces, so a grain rests on it just as it
+// does on another grain. The pieces overlap a little, to leave no crack.
+pub fn Tube.collar(self) -> List<Wrapped> {
+  half = 0.505 * F64(@tail) / F64(collar_pieces)
+  piece = Shape {
+    corners: [
+      Vector { x: -half, y: -collar_depth },
+      Vector { x: half, y: -collar_depth },
+      Vector { x: half, y: 0.0 },
+      Vector { x: -half, y: 0.0 },
+    ],
+  }
+
+  List.filled_by(collar_pieces, at => {
+    view = @frame((F64(at) + 0.5) / F64(collar_pieces) - 0.5)
+    @wrap(piece.mapped(corner => view.to_flat(corner)).rounded())
+  })
+}

@@ -1,0 +1,43 @@
+import math { pi }
+import ./outline { Point }
+
+// This unrolls into a quarter of a ring, whose tip is 100 mm below the origin.
+fn quarter() -> Tube { Tube { tail: 157_080, mouth: 314_160, length: 100_000 } }
+
+fn straight() -> Tube { Tube { tail: 80_000, mouth: 80_000, length: 50_000 } }
+
+fn is_at(spot: Vector, x: F64, y: F64) -> Bool { spot.minus(Vector { x, y }).length() < 1.0 }
+
+test "a cone unrolls into a fan" {
+  side = (pi / 4.0).sin()
+  expect is_at(quarter().frame(0.5).origin, 100_000.0 * side, 100_000.0 * (side - 1.0))
+  expect is_at(quarter().frame(-1.0, 100_000.0).origin, -200_000.0, -100_000.0)
+}
+
+test "a straight tube unrolls into a rectangle" {
+  expect is_at(straight().frame(-0.5, 50_000.0).origin, -40_000.0, 50_000.0)
+}
+
+test "a spot's height can be measured back" (lap: i8, height: u16) {
+  for tube in [quarter(), straight()] {
+    spot = tube.frame(F64(lap) / 128.0, F64(height)).origin
+    expect (tube.height_of(spot) - F64(height)).abs() < 1e-6
+  }
+}
+
+test "an outline comes around again, turned by the fan's angle" {
+  corners = [Point { x: 0, y: 0 }, Point { x: 1000, y: 0 }, Point { x: 0, y: 2000 }]
+  on_cone = quarter().wrap(Outline(corners))
+  expect on_cone.later.corners[1] == Point { x: 100_000, y: -101_000 }
+  expect on_cone.earlier.corners[2] == Point { x: -102_000, y: -100_000 }
+  expect straight().wrap(Outline(corners)).later.corners[2] == Point { x: 80_000, y: 2000 }
+}
+
+test "the collar has no crack, even at the seam" {
+  collar = each(quarter(), straight()).collar()
+  for at in 1..collar.size {
+    expect not outline.are_apart(collar[at - 1].here, collar[at].here)
+  }
+
+  expect not outline.are_apart(collar[collar.size - 1].here, collar[0].later)
+}
