@@ -1,0 +1,91 @@
+// The larva's case. A grain can only get in through `cement`, which refuses one that would overlap
+// or float, so the code that finds a place for it needn't be trusted.
+import ./grain { Grain }
+import ./outline { Outline, are_apart, are_in_contact, are_touching, have_line_between }
+import ./tube { Tube, Wrapped }
+
+pub data Stone { grain: Grain, place: Wrapped }
+
+// The stones are in the order that they were cemented.
+pub type Case {
+  pub readonly tube: Tube,
+  pub readonly collar: List<Wrapped>,
+  pub readonly stones: List<Stone>,
+}
+  // No two grains overlap, even across the seam.
+  claim every at in 0..@stones.size {
+    every before in 0..at { is_clear_of(@stones[at].place.here, @stones[before].place) }
+  }
+  // No grain overlaps the collar, or reaches around the tube to overlap itself.
+  claim every stone in @stones {
+    every piece in @collar { is_clear_of(stone.place.here, piece) }
+  }
+  claim every stone in @stones { have_line_between(stone.place.here, stone.place.later) }
+  // Each grain rests against the starting rim or an earlier grain.
+  claim every at in 0..@stones.size {
+    (any piece in @collar { rests_on(@stones[at].place.here, piece) })
+      or any before in 0..at { rests_on(@stones[at].place.here, @stones[before].place) }
+  }
+
+spec fn is_clear_of(spot: Outline, other: Wrapped) -> Bool {
+  have_line_between(spot, other.here)
+    and have_line_between(spot, other.earlier)
+    and have_line_between(spot, other.later)
+}
+
+spec fn rests_on(spot: Outline, other: Wrapped) -> Bool {
+  are_in_contact(spot, other.here)
+    or are_in_contact(spot, other.earlier)
+    or are_in_contact(spot, other.later)
+}
+
+fn misses(spot: Outline, other: Wrapped) -> Bool {
+  claim if result { is_clear_of(spot, other) }
+
+  are_apart(spot, other.here) and are_apart(spot, other.earlier) and are_apart(spot, other.later)
+}
+
+fn touches(spot: Outline, other: Wrapped) -> Bool {
+  claim if result { rests_on(spot, other) }
+
+  are_touching(spot, other.here)
+    or are_touching(spot, other.earlier)
+    or are_touching(spot, other.later)
+}
+
+pub fn Case.new(on: Tube) -> Case {
+  claim result.stones.is_empty()
+
+  Case { tube: on, collar: on.collar(), stones: [] }
+}
+
+pub type Refusal = overlaps | floats
+
+// Adds a grain whose outline, turned and moved into place, is `spot`.
+pub fn Case.cement(edit self, added: Grain, spot: Outline) {
+  claim if fails { @stones == old @stones }
+  claim if succeeds {
+    @stones.size == (old @stones).size + 1
+      and @stones[..@stones.size - 1] == old @stones
+      and @stones[@stones.size - 1].grain == added
+      and @stones[@stones.size - 1].place.here == spot
+  }
+
+  place = @tube.wrap(spot)
+  is_clear = are_apart(spot, place.later)
+    and @collar.all(piece => misses(spot, piece))
+    and @stones.all(stone => misses(spot, stone.place))
+  if not is_clear { fail Refusal.overlaps }
+
+  is_resting =
+    @collar.any(piece => touches(spot, piece)) or @stones.any(stone => touches(spot, stone.place))
+  if not is_resting { fail Refusal.floats }
+
+  @stones.push(Stone { grain: added, place })
+}
+
+// Visits all that a new grain could run into.
+pub fn Case.for_each_obstacle(self, visit: fn(Outline)) {
+  for piece in @collar { piece.for_each_copy(visit) }
+  for stone in @stones { stone.place.for_each_copy(visit) }
+}
