@@ -45,6 +45,11 @@ pub fn Tube.height_of(self, flat: Vector) -> F64 {
   (curvature * flat.dot(flat) + 2.0 * flat.y) / (1.0 + from_tip.length())
 }
 
+pub fn Tube.lap_of(self, flat: Vector) -> F64 {
+  if @mouth == @tail { return flat.x / F64(@tail) }
+  flat.x.atan2(flat.y + F64(@tail) / @flare()) / @flare()
+}
+
 // An outline on the tube, along with where it comes around again a lap earlier and a lap later.
 pub type Wrapped {
   pub readonly here: Outline,

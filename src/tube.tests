@@ -18,10 +18,11 @@ test "a straight tube unrolls into a rectangle" {
   expect is_at(straight().frame(-0.5, 50_000.0).origin, -40_000.0, 50_000.0)
 }
 
-test "a spot's height can be measured back" (lap: i8, height: u16) {
+test "a spot's lap and height can be measured back" (lap: i8, height: u16) {
   for tube in [quarter(), straight()] {
     spot = tube.frame(F64(lap) / 128.0, F64(height)).origin
     expect (tube.height_of(spot) - F64(height)).abs() < 1e-6
+    expect (tube.lap_of(spot) - F64(lap) / 128.0).abs() < 1e-9
   }
 }
 

@@ -1,0 +1,90 @@
+// The growing rim, kept as the height that the grains reach in each of many narrow columns around
+// the tube.
+import ./outline { Outline }
+import ./shape { Shape, Vector, whole }
+import ./tube { Frame, Tube }
+
+const columns_per_grain = 6
+
+pub type Rim { tube: Tube, pub readonly heights: List<Int> }
+
+// Returns the starting rim, with enough columns to find a notch for the smallest grain.
+pub fn Rim.new(on: Tube, smallest_grain: Int) -> Rim {
+  count = (on.mouth * columns_per_grain).ceil_div(smallest_grain)
+  Rim { tube: on, heights: List.filled(count, 0) }
+}
+
+// A column's level is the highest of it and its two neighbors, so that a crack too narrow for any
+// grain doesn't count as a notch.
+pub fn Rim.level(self, column: Int) -> Int {
+  last = @heights.size - 1
+  left = @heights[if column == 0 { last } else { column - 1 }]
+  right = @heights[if column == last { 0 } else { column + 1 }]
+  max(@heights[column], max(left, right))
+}
+
+// Returns the column of the deepest notch, or none if the rim has reached the mouth all around.
+pub fn Rim.deepest_notch(self) -> Int? {
+  claim match result {
+    some(notch) => 0 <= notch < @heights.size
+      and @level(notch) < @tube.length
+      and every column in 0..@heights.size { @level(notch) <= @level(column) }
+    none => every column in 0..@heights.size { @level(column) >= @tube.length }
+  }
+
+  var deepest: Int? = none, lowest = @tube.length
+  for column in 0..@heights.size {
+    invariant every done in 0..column { lowest <= @level(done) }
+    invariant match deepest {
+      some(notch) => 0 <= notch < column and @level(notch) == lowest and lowest < @tube.length
+      none => lowest == @tube.length
+    }
+
+    if @level(column) < lowest {
+      deepest = column
+      lowest = @level(column)
+    }
+  }
+
+  deepest
+}
+
+// A column outside the list is one of those in it, a lap earlier or later.
+fn Rim.lap_of(self, column: Int) -> F64 { (F64(column) + 0.5) / F64(@heights.size) - 0.5 }
+
+fn Rim.column_of(self, flat: Vector) -> F64 {
+  (@tube.lap_of(flat) + 0.5) * F64(@heights.size) - 0.5
+}
+
+// Returns the view from the top of a column.
+pub fn Rim.frame(self, column: Int) -> Frame { @tube.frame(@lap_of(column), F64(@heights[column])) }
+
+// Returns where the shape's upper side crosses x = 0.
+fn top_at_zero(local: Shape) -> F64? {
+  for at, from in local.corners {
+    edge = local.edge(at)
+    if from.x >= 0.0 and from.x + edge.x < 0.0 { return from.y - edge.y * from.x / edge.x }
+  }
+
+  none
+}
+
+// Raises the rim to the top of a grain that has been cemented.
+pub fn Rim.raise(edit self, spot: Outline) {
+  flat = Shape.of(spot)
+  var first = F64.infinity(), last = -F64.infinity()
+  for corner in flat.corners {
+    first = min(first, @column_of(corner))
+    last = max(last, @column_of(corner))
+  }
+
+  for column in whole(first.ceil())..=whole(last.floor()) {
+    view = @tube.frame(@lap_of(column))
+    top = top_at_zero(flat.mapped(corner => view.to_local(corner))) else continue
+    edit height = @heights[column.floor_mod(@heights.size)]
+    height = max(height, whole(top))
+  }
+}
+
+// Closes a notch for good.
+pub fn Rim.seal(edit self, column: Int) { @heights[column] = @tube.length }
