@@ -46,10 +46,12 @@ pub fn Shape.mapped(self, move: fn(Vector) -> Vector) -> Shape {
   Shape { corners: @corners.map(corner => move(corner)) }
 }
 
-// Returns the step from the corner `at` to the next one.
-pub fn Shape.edge(self, at: Int) -> Vector {
-  @corners[if at + 1 == @corners.size { 0 } else { at + 1 }].minus(@corners[at])
+pub fn Shape.next(self, at: Int) -> Int {
+  if at + 1 == @corners.size { 0 } else { at + 1 }
 }
+
+// Returns the step from the corner `at` to the next one.
+pub fn Shape.edge(self, at: Int) -> Vector { @corners[@next(at)].minus(@corners[at]) }
 
 // Returns the center of mass.
 pub fn Shape.center(self) -> Vector {

@@ -1,0 +1,177 @@
+// Pushes a grain into a notch.
+//
+// A grain at a fixed angle hits a neighbor just when its center is inside a certain convex zone,
+// the Minkowski sum of the neighbor and the grain turned upside down. So the grain's seat is the
+// point on a zone's edge that's nearest the bottom of the notch and inside no other zone.
+import math { tau }
+import ./casing { Case }
+import ./outline { Outline }
+import ./shape { Shape, Vector }
+import ./tube { Frame }
+
+// A grain is seated at least this far from the others, in micrometers, so that rounding it to the
+// grid can't make it overlap. That leaves it well within touching distance.
+const clearance = 4.0
+
+// A convex shape with its bounding box, which rules most things out quickly.
+type Zone { shape: Shape, low: Vector, high: Vector }
+
+fn Zone.new(take around: Shape) -> Zone {
+  var low = around.corners[0], high = around.corners[0]
+  for corner in around.corners {
+    low = Vector { x: min(low.x, corner.x), y: min(low.y, corner.y) }
+    high = Vector { x: max(high.x, corner.x), y: max(high.y, corner.y) }
+  }
+
+  Zone { shape: around, low, high }
+}
+
+// The stretch of a line from `start + step * from` to `start + step * to`.
+data Span { from: F64, to: F64 }
+
+// Returns the part of the line from `start` to `start + step` that's inside the zone. A line that
+// runs along the zone's edge is outside.
+fn Zone.crossing(self, start: Vector, step: Vector) -> Span? {
+  end = start.plus(step)
+  if max(start.x, end.x) < @low.x or min(start.x, end.x) > @high.x { return none }
+  if max(start.y, end.y) < @low.y or min(start.y, end.y) > @high.y { return none }
+
+  var from = -F64.infinity(), to = F64.infinity()
+  for at, corner in @shape.corners {
+    edge = @shape.edge(at)
+
+    // This is in square micrometers. Taking 1 away is more than a float's error, and far less than
+    // the clearance.
+    depth = edge.cross(start.minus(corner)) - 1.0
+    rate = edge.cross(step)
+    if depth <= 0.0 and depth + rate <= 0.0 { return none }
+    if rate > 0.0 { from = max(from, -depth / rate) }
+    if rate < 0.0 { to = min(to, -depth / rate) }
+  }
+
+  if from < to { Span { from, to } } else { none }
+}
+
+fn lowest_corner(of: Shape) -> Int {
+  of.corners.find_min_by(corner => (corner.y, corner.x)) else panic("a shape has corners")
+}
+
+// Walks around both shapes from their lowest corners, taking their edges in order of direction.
+fn minkowski_sum(a: Shape, b: Shape) -> Shape {
+  var at_a = lowest_corner(a), left_a = a.corners.size
+  var at_b = lowest_corner(b), left_b = b.corners.size
+  var corners = List<Vector>()
+  corners.reserve(left_a + left_b)
+  while left_a + left_b > 0 {
+    corners.push(a.corners[at_a].plus(b.corners[at_b]))
+    if left_b == 0 or (left_a > 0 and a.edge(at_a).cross(b.edge(at_b)) >= 0.0) {
+      at_a = a.next(at_a)
+      left_a -= 1
+    } else {
+      at_b = b.next(at_b)
+      left_b -= 1
+    }
+  }
+
+  Shape { corners }
+}
+
+// The grains around a notch, as seen from the bottom of it.
+pub type Notch { view: Frame, neighbors: List<Zone> }
+
+// `widest` is the longest distance across any grain that will be tried here.
+pub fn Notch.new(built: Case, view: Frame, widest: F64) -> Notch {
+  reach = 1.5 * widest
+  var neighbors = List<Zone>()
+  built.for_each_obstacle(obstacle => {
+    bounds = obstacle.bounds
+    middle = Vector { x: F64(bounds.left + bounds.right), y: F64(bounds.bottom + bounds.top) }
+    local = view.to_local(middle.times(0.5))
+    margin = reach + F64(bounds.right - bounds.left + bounds.top - bounds.bottom) / 2.0
+    if local.x.abs() < margin and local.y > -margin {
+      neighbors.push(Zone(Shape.of(obstacle).mapped(corner => view.to_local(corner))))
+    }
+  })
+
+  Notch { view, neighbors }
+}
+
+// Returns the part of a line where a grain's center may go, which is above the bottom of the notch
+// and at most `half_width` to either side.
+fn within_window(start: Vector, step: Vector, half_width: F64) -> Span? {
+  var from = 0.0, to = 1.0
+  limits = [(start.y, step.y), (half_width - start.x, -step.x), (half_width + start.x, step.x)]
+  for (room, rate) in limits {
+    if room < 0.0 and room + rate < 0.0 { return none }
+    if rate > 0.0 { from = max(from, -room / rate) }
+    if rate < 0.0 { to = min(to, -room / rate) }
+  }
+
+  if from <= to { Span { from, to } } else { none }
+}
+
+// Returns the nearest positions before and after `start` that are inside none of the spans.
+fn escape(blocked: [Span], start: F64) -> [F64; 2] {
+  var back = start, ahead = start
+  while blocked.first_where(span => span.from < back < span.to) is some(span) { back = span.from }
+  while blocked.first_where(span => span.from < ahead < span.to) is some(span) { ahead = span.to }
+  [back, ahead]
+}
+
+// Returns the point in the window that's nearest the origin, on a zone's edge and inside no zone.
+fn nearest_free_point(zones: [Zone], half_width: F64) -> Vector {
+  var nearest: Vector? = none, least = F64.infinity(), blocked = List<Span>()
+  for owner, zone in zones {
+    for at, start in zone.shape.corners {
+      step = zone.shape.edge(at)
+      allowed = within_window(start, step, half_width) else continue
+      ideal = (-start.dot(step) / step.dot(step)).clamp(allowed.from, allowed.to)
+      if start.plus(step.times(ideal)).length() >= least { continue }
+
+      blocked.clear()
+      for index, other in zones {
+        if index != owner and other.crossing(start, step) is some(span) { blocked.push(span) }
+      }
+
+      for position in escape(blocked, ideal) {
+        point = start.plus(step.times(position))
+        if allowed.from <= position <= allowed.to and point.length() < least {
+          nearest = point
+          least = point.length()
+        }
+      }
+    }
+  }
+
+  nearest else panic("a grain that's lowered straight into a notch lands on something")
+}
+
+// Returns where the center of a grain comes to rest. The grain is centered on the origin.
+fn Notch.seat(self, turned: Shape) -> Vector {
+  var inner_radius = F64.infinity()
+  for at, corner in turned.corners {
+    inner_radius = min(inner_radius, corner.cross(turned.edge(at)) / turned.edge(at).length())
+  }
+
+  flipped = Zone(turned.mapped(corner => corner.times(-1.0 - clearance / inner_radius)))
+  half_width = (flipped.high.x - flipped.low.x) / 2.0
+  var zones = List<Zone>()
+  for neighbor in @neighbors {
+    low = neighbor.low.plus(flipped.low)
+    high = neighbor.high.plus(flipped.high)
+    if low.x <= half_width and high.x >= -half_width and high.y >= 0.0 {
+      zones.push(Zone { shape: minkowski_sum(neighbor.shape, flipped.shape), low, high })
+    }
+  }
+
+  nearest_free_point(zones, half_width)
+}
+
+// Returns the outline of a grain that's turned by this fraction of a full turn, and then pushed as
+// far into the notch as it will go.
+pub fn Notch.push_in(self, loose: Outline, fraction: F64) -> Outline {
+  turn = Vector.toward(tau * fraction)
+  turned = Shape.of(loose).mapped(corner => corner.turned(turn))
+  center = @seat(turned)
+  turned.mapped(corner => @view.to_flat(corner.plus(center))).rounded()
+}

@@ -1,0 +1,52 @@
+import ./grain { Grain, Gravel, Mineral }
+import ./outline { Point }
+import ./tube { Tube }
+
+fn straight() -> Tube { Tube { tail: 40_000, mouth: 40_000, length: 50_000 } }
+
+fn block(x: Int, y: Int, half_width: Int, half_height: Int) -> Outline {
+  Outline([
+    Point { x: x - half_width, y: y - half_height },
+    Point { x: x + half_width, y: y - half_height },
+    Point { x: x + half_width, y: y + half_height },
+    Point { x: x - half_width, y: y + half_height },
+  ])
+}
+
+// Returns a notch at this lap, between two blocks that are 3 mm apart and 4 mm tall.
+fn slot(lap: F64) -> Notch {
+  var built = Case(straight())
+  for side in [-3500, 3500] {
+    x = shape.whole(lap * 40_000.0) + side
+    wall = block(if x > 20_000 { x - 40_000 } else { x }, 2004, 2000, 2000)
+    built.cement(Grain { number: 0, mineral: :slate, outline: wall }, wall)
+  }
+
+  Notch(built, straight().frame(lap), 6000.0)
+}
+
+test "a long grain bridges a slot, but drops in when it's turned" {
+  notch = slot(each(0.0, 0.5))
+  expect notch.push_in(block(0, 0, 2000, 1000), 0.0).bounds.bottom == 4008
+  expect notch.push_in(block(0, 0, 2000, 1000), 0.25).bounds.bottom == 8
+}
+
+test "a grain slides aside to get past a wall" {
+  var built = Case(straight())
+  wall = block(-2200, 2004, 2000, 2000)
+  built.cement(Grain { number: 0, mineral: :slate, outline: wall }, wall)
+  seated = Notch(built, straight().frame(0.0), 3000.0).push_in(block(0, 0, 1000, 1000), 0.0)
+  expect seated.bounds.left == -196 and seated.bounds.bottom == 4
+}
+
+test "any grain that's pushed in can be cemented there" (seed: Int, turns: [u8; 12], lap: i8) {
+  cone = Tube { tail: 40_000, mouth: each(40_000, 70_000, 140_000), length: 50_000 }
+  gravel = Gravel { sizes: [1000, 4000, 10_000], minerals: Mineral.all }
+  var built = Case(cone)
+  for at, loose in gravel.heap_of(turns.size, seed) {
+    notch = Notch(built, cone.frame(F64(lap) / 256.0), 10_000.0)
+    built.cement(loose, notch.push_in(loose.outline, F64(turns[at]) / 256.0))
+  }
+
+  expect built.stones.size == turns.size
+}
