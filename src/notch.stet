@@ -1,4 +1,4 @@
-// Pushes a grain into a notch.
+// Pushes a grain into a notch, and measures how snugly it sits there.
 //
 // A grain at a fixed angle hits a neighbor just when its center is inside a certain convex zone,
 // the Minkowski sum of the neighbor and the grain turned upside down. So the grain's seat is the
@@ -6,7 +6,7 @@
 import math { tau }
 import ./casing { Case }
 import ./outline { Outline }
-import ./shape { Shape, Vector }
+import ./shape { Shape, Vector, whole }
 import ./tube { Frame }
 
 // A grain is seated at least this far from the others, in micrometers, so that rounding it to the
@@ -76,12 +76,15 @@ fn minkowski_sum(a: Shape, b: Shape) -> Shape {
   Shape { corners }
 }
 
+// A gap that's longer than this counts as open water, however long it is.
+fn feeler_length(grain_width: F64) -> F64 { 0.3 * grain_width }
+
 // The grains around a notch, as seen from the bottom of it.
 pub type Notch { view: Frame, neighbors: List<Zone> }
 
 // `widest` is the longest distance across any grain that will be tried here.
 pub fn Notch.new(built: Case, view: Frame, widest: F64) -> Notch {
-  reach = 1.5 * widest
+  reach = 1.5 * widest + feeler_length(widest)
   var neighbors = List<Zone>()
   built.for_each_obstacle(obstacle => {
     bounds = obstacle.bounds
@@ -174,4 +177,33 @@ pub fn Notch.push_in(self, loose: Outline, fraction: F64) -> Outline {
   turned = Shape.of(loose).mapped(corner => corner.turned(turn))
   center = @seat(turned)
   turned.mapped(corner => @view.to_flat(corner.plus(center))).rounded()
+}
+
+const feelers_per_edge = 3
+
+// Returns the average gap around a seated grain, in millionths of the longest that counts. Gaps are
+// measured straight out from its edges. A grain in open water scores a million, and one that's
+// walled in on every side scores 0.
+pub fn Notch.slack(self, seated: Outline) -> Int {
+  local = Shape.of(seated).mapped(corner => @view.to_local(corner))
+  reach = feeler_length(F64(seated.area()).sqrt())
+  var open = 0.0, perimeter = 0.0
+  for at, corner in local.corners {
+    edge = local.edge(at)
+    length = edge.length()
+    feeler = Vector { x: edge.y, y: -edge.x }.times(reach / length)
+    for index in 0..feelers_per_edge {
+      start = corner.plus(edge.times((F64(index) + 0.5) / F64(feelers_per_edge)))
+      var gap = 1.0
+      for neighbor in @neighbors {
+        if neighbor.crossing(start, feeler) is some(span) { gap = min(gap, span.from) }
+      }
+
+      open += gap * length / F64(feelers_per_edge)
+    }
+
+    perimeter += length
+  }
+
+  whole(1e6 * open / perimeter)
 }

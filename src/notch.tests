@@ -50,3 +50,13 @@ test "any grain that's pushed in can be cemented there" (seed: Int, turns: [u8; 
 
   expect built.stones.size == turns.size
 }
+
+test "slack is the share of a grain's sides that's open" {
+  notch = slot(0.0)
+  expect notch.slack(block(0, 20_000, 1000, 1000)) == 1_000_000
+
+  // This fills the slot, so only its top is open.
+  filling = notch.slack(block(0, 1500, 1496, 1496))
+  expect 250_000 < filling < 255_000
+  expect filling < notch.slack(block(0, 1500, 1200, 1496))
+}

@@ -1,0 +1,114 @@
+// Builds a case as a larva does, one grain at a time.
+import ./casing { Case }
+import ./grain { Grain }
+import ./notch { Notch }
+import ./outline { Outline }
+import ./rim { Rim }
+import ./shape { Shape, Vector }
+import ./tube { Tube }
+
+// How many grains the larva tries in each notch, and at how many angles it tries each.
+pub data Habits { handful: Int, angles: Int } where handful >= 1, angles >= 1
+
+// One way that a grain could go into the notch. `heap_index` says which grain.
+data Fit { heap_index: Int, spot: Outline, slack: Int }
+
+// The earliest wins a tie.
+fn snuggest(fits: [Fit]) -> Fit? {
+  claim (result is none) == fits.is_empty()
+  claim if result is some(best) {
+    fits.has(best) and every fit in fits { best.slack <= fit.slack }
+  }
+
+  fits.min_by(fit => fit.slack)
+}
+
+fn stays_below_mouth(on: Tube, spot: Outline) -> Bool {
+  spot.corners.all(corner => on.height_of(Vector.of(corner)) <= F64(on.length))
+}
+
+pub type Larva {
+  pub readonly case: Case,
+  pub readonly heap: List<Grain>,
+  edge: Rim,
+  habits: Habits,
+  // The larva works through the heap from here, and wraps around, so every grain gets its turn.
+  next: Int,
+}
+
+fn Larva.new(on: Tube, take heap: List<Grain>, habits: Habits, smallest_grain: Int) -> Larva {
+  Larva { case: Case(on), heap, edge: Rim(on, smallest_grain), habits, next: 0 }
+}
+
+// Returns the positions in the heap of the grains whose turn it is.
+fn Larva.handful(self) -> List<Int> {
+  List.filled_by(min(@habits.handful, @heap.size), offset => (@next + offset) % @heap.size)
+}
+
+// Tries each grain of the handful at each angle, and keeps those that don't stick out of the mouth.
+fn Larva.try_handful(self, column: Int) -> List<Fit> {
+  handful = @handful()
+  var widest = 0.0
+  for at in handful { widest = max(widest, Shape.of(@heap[at].outline).diameter()) }
+
+  target = Notch(@case, @edge.frame(column), widest)
+  var fits = List<Fit>()
+  for heap_index in handful {
+    for angle in 0..@habits.angles {
+      spot = target.push_in(@heap[heap_index].outline, F64(angle) / F64(@habits.angles))
+      if stays_below_mouth(@case.tube, spot) {
+        fits.push(Fit { heap_index, spot, slack: target.slack(spot) })
+      }
+    }
+  }
+
+  fits
+}
+
+// Every grain is either in the case or in the heap, so this never changes.
+spec fn Larva.copies_of(self, one: Grain) -> Int {
+  @case.stones.count(stone => stone.grain == one) + @heap.count(loose => loose == one)
+}
+
+// Moves the grain that fits best from the heap to the case, or seals the notch if there's no fit.
+fn Larva.fill(edit self, column: Int, fits: [Fit]) {
+  claim every one: Grain { @copies_of(one) == (old self).copies_of(one) }
+  claim if fits.is_empty() {
+    @case.stones == old @case.stones
+  } else {
+    @case.stones.size == (old @case.stones).size + 1 and any best in fits {
+      (every fit in fits { best.slack <= fit.slack })
+        and @case.stones[@case.stones.size - 1].place.here == best.spot
+        and (old @heap).get(best.heap_index) == @case.stones[@case.stones.size - 1].grain
+    }
+  }
+
+  @next = (@next + min(@habits.handful, @heap.size)) % @heap.size
+  best = snuggest(fits) else {
+    @edge.seal(column)
+    return
+  }
+
+  chosen = @heap.remove(best.heap_index)
+  if best.heap_index < @next { @next -= 1 }
+  @case.cement(chosen, best.spot) catch refusal { panic("a seated grain {refusal}") }
+  @edge.raise(best.spot)
+}
+
+// Works until the case reaches the mouth all around, or the heap is used up.
+pub fn build(on: Tube, heap: [Grain], habits: Habits, smallest_grain: Int) -> Larva {
+  // No grain is lost, made up or used twice.
+  claim every one: Grain { result.copies_of(one) == heap.count(loose => loose == one) }
+
+  var builder = Larva(on, copy heap, habits, smallest_grain)
+  while not builder.heap.is_empty() and builder.edge.deepest_notch() is some(column) {
+    invariant every one: Grain { builder.copies_of(one) == heap.count(loose => loose == one) }
+
+    builder.fill(column, builder.try_handful(column))
+  }
+
+  builder
+}
+
+// This is false if the heap ran out first.
+pub fn Larva.has_finished(self) -> Bool { @edge.deepest_notch() is none }
