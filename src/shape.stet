@@ -31,6 +31,8 @@ pub fn whole(number: F64) -> Int {
   number.round().to_int() else panic("a measurement isn't a finite number")
 }
 
+pub fn Vector.rounded(self) -> Point { Point { x: whole(@x), y: whole(@y) } }
+
 // A convex polygon, whose corners go counterclockwise.
 pub data Shape { corners: List<Vector> }
 
@@ -38,9 +40,7 @@ pub fn Shape.of(exact: Outline) -> Shape {
   Shape { corners: exact.corners.map(corner => Vector.of(corner)) }
 }
 
-pub fn Shape.rounded(self) -> Outline {
-  Outline(@corners.map(corner => Point { x: whole(corner.x), y: whole(corner.y) }))
-}
+pub fn Shape.rounded(self) -> Outline { Outline(@corners.map(corner => corner.rounded())) }
 
 pub fn Shape.mapped(self, move: fn(Vector) -> Vector) -> Shape {
   Shape { corners: @corners.map(corner => move(corner)) }

@@ -1,0 +1,76 @@
+// Draws grains as SVG. The units are micrometers, and y points up.
+import colors { Color }
+import markup
+import math { tau }
+import random
+import ./grain { Grain, Mineral }
+import ./shape { Shape, Vector, whole }
+
+// A color in Oklab's polar form. `spread` is how much the lightness varies from grain to grain.
+data Pigment { lightness: F64, chroma: F64, hue_degrees: F64, spread: F64 }
+
+fn pigment_of(mineral: Mineral) -> Pigment {
+  (lightness, chroma, hue_degrees, spread) = match mineral {
+    :quartz => (0.90, 0.018, 70.0, 0.04)
+    :granite => (0.72, 0.040, 35.0, 0.06)
+    :sandstone => (0.74, 0.110, 75.0, 0.07)
+    :jasper => (0.57, 0.140, 42.0, 0.06)
+    :garnet => (0.43, 0.145, 12.0, 0.05)
+    :olivine => (0.62, 0.095, 122.0, 0.07)
+    :turquoise => (0.71, 0.095, 195.0, 0.06)
+    :slate => (0.52, 0.040, 245.0, 0.08)
+    :basalt => (0.35, 0.012, 270.0, 0.05)
+    :pyrite => (0.79, 0.140, 92.0, 0.05)
+  }
+
+  Pigment { lightness, chroma, hue_degrees, spread }
+}
+
+fn wobble(edit rng: random.Rng, amount: F64) -> F64 { amount * (2.0 * rng.float() - 1.0) }
+
+fn Pigment.varied(self, edit rng: random.Rng) -> Pigment {
+  Pigment {
+    ..self,
+    lightness: @lightness + wobble(edit rng, @spread),
+    chroma: @chroma * (1.0 + wobble(edit rng, 0.2)),
+    hue_degrees: @hue_degrees + wobble(edit rng, 7.0),
+  }
+}
+
+fn Pigment.lit(self, extra_light: F64) -> Color {
+  tint = Vector.toward(@hue_degrees.to_radians()).times(@chroma)
+  colors.oklab(@lightness + extra_light, tint.x, tint.y)
+}
+
+// Returns a spot as it's written in a path.
+pub fn coordinates(spot: Vector) -> Text { "{whole(spot.x)},{whole(spot.y)}" }
+
+pub fn points(corners: [Vector]) -> Text { corners.map(corner => coordinates(corner)).join(" ") }
+
+// Draws a grain as a flat top with a facet down to each edge. It's lit from the left of `up`. All
+// else comes from the grain and its corners, so its two halves match where the seam cuts it.
+pub fn stone(drawn: Grain, body: Shape, up: Vector) -> Html {
+  var rng = random.stream(drawn.outline.area(), drawn.number)
+  pigment = pigment_of(drawn.mineral).varied(edit rng)
+  light = up.turned(Vector.toward(tau / 10.0))
+  peak = body.center().plus(light.times(0.1 * body.diameter()))
+  top = Shape {
+    corners: body.corners.map(corner => {
+      peak.plus(corner.minus(peak).times(0.66 + wobble(edit rng, 0.09)))
+    }),
+  }
+
+  var facets = List<Html>()
+  for at, corner in body.corners {
+    edge = body.edge(at)
+    facing = light.cross(edge) / edge.length()
+    next = body.next(at)
+    corners = points([corner, body.corners[next], top.corners[next], top.corners[at]])
+    facets.push("<path d='M{corners}z' fill='{pigment.lit(0.09 * facing - 0.025).text()}'/>")
+  }
+
+  """
+    <g><polygon class='grain-{drawn.number}' points='{points(body.corners)}' fill='{pigment.lit(0.0).text()}'/>{facets}</g>
+
+    """
+}

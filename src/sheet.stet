@@ -1,0 +1,27 @@
+// Lays the drawings out on a sheet, which prints at life size.
+import markup
+import ./casing { Case }
+import ./outline { Bounds, micrometers_per_mm }
+import ./wrap
+
+pub fn millimeters(micrometers: Int) -> Text { "{F64(micrometers) / F64(micrometers_per_mm)}" }
+
+// SVG's y points down, and the drawings' y points up.
+fn document(view: Bounds, drawing: Html) -> Text {
+  width = view.right - view.left
+  height = view.top - view.bottom
+  svg: Html = """
+    <svg xmlns='http://www.w3.org/2000/svg' width='{millimeters(width)}mm' height='{millimeters(height)}mm' viewBox='{view.left} {-view.top} {width} {height}'>
+    <title>Caddisfly Gravel Work</title>
+    <g transform='scale(1 -1)'>
+    {drawing}
+    </g>
+    </svg>
+
+    """
+
+  svg.xml()
+}
+
+// The case alone, to wrap around a mug.
+pub fn mug_wrap(built: Case) -> Text { document(wrap.bounds(built.tube), wrap.draw(built)) }

@@ -1,0 +1,49 @@
+// Draws the unrolled case. A grain that the seam cuts is shown at both edges, so the picture joins
+// up when it's rolled into a tube.
+import markup
+import ./casing { Case }
+import ./outline { Bounds, Outline }
+import ./paint
+import ./shape { Shape, Vector }
+import ./tube { Tube, collar_depth }
+
+const arc_steps = 96
+
+// Returns the edge of the part of the tube that's between two heights.
+fn band(on: Tube, bottom: F64, top: F64) -> List<Vector> {
+  laps = List.filled_by(arc_steps + 1, step => F64(step) / F64(arc_steps) - 0.5)
+  laps.map(lap => on.frame(lap, bottom).origin)
+    + laps.reversed().map(lap => on.frame(lap, top).origin)
+}
+
+fn border(on: Tube) -> List<Vector> { band(on, -collar_depth, F64(on.length)) }
+
+pub fn bounds(on: Tube) -> Bounds { Outline(border(on).map(spot => spot.rounded())).bounds }
+
+fn is_in_view(on: Tube, body: Shape) -> Bool {
+  body.corners.any(corner => on.lap_of(corner) > -0.5)
+    and body.corners.any(corner => on.lap_of(corner) < 0.5)
+}
+
+pub fn draw(built: Case) -> Html {
+  on = built.tube
+  var stones = List<Html>()
+  for stone in built.stones {
+    stone.place.for_each_copy(spot => {
+      body = Shape.of(spot)
+      if is_in_view(on, body) {
+        up = Vector { x: 0.0, y: 1.0 }.turned(on.frame(on.lap_of(body.center())).turn)
+        stones.push(paint.stone(stone.grain, body, up))
+      }
+    })
+  }
+
+  edge = paint.points(border(on))
+  """
+    <clipPath id='unrolled'><path d='M{edge}z'/></clipPath>
+    <g id='case' clip-path='url(#unrolled)'>
+    <path d='M{edge}z' fill='#2a2119'/>
+    <path d='M{paint.points(band(on, -collar_depth, 0.0))}z' fill='#e6d5ac'/>
+    {stones}</g>
+    """
+}
