@@ -26,6 +26,9 @@ fn pigment_of(mineral: Mineral) -> Pigment {
   Pigment { lightness, chroma, hue_degrees, spread }
 }
 
+// A grain is drawn alike wherever it appears.
+fn dice_for(drawn: Grain) -> random.Rng { random.stream(drawn.outline.area(), drawn.number) }
+
 fn wobble(edit rng: random.Rng, amount: F64) -> F64 { amount * (2.0 * rng.float() - 1.0) }
 
 fn Pigment.varied(self, edit rng: random.Rng) -> Pigment {
@@ -50,7 +53,7 @@ pub fn points(corners: [Vector]) -> Text { corners.map(corner => coordinates(cor
 // Draws a grain as a flat top with a facet down to each edge. It's lit from the left of `up`. All
 // else comes from the grain and its corners, so its two halves match where the seam cuts it.
 pub fn stone(drawn: Grain, body: Shape, up: Vector) -> Html {
-  var rng = random.stream(drawn.outline.area(), drawn.number)
+  var rng = dice_for(drawn)
   pigment = pigment_of(drawn.mineral).varied(edit rng)
   light = up.turned(Vector.toward(tau / 10.0))
   peak = body.center().plus(light.times(0.1 * body.diameter()))
@@ -73,4 +76,37 @@ pub fn stone(drawn: Grain, body: Shape, up: Vector) -> Html {
     <g><polygon class='grain-{drawn.number}' points='{points(body.corners)}' fill='{pigment.lit(0.0).text()}'/>{facets}</g>
 
     """
+}
+
+pub const silk_color: Str = "#e8d29c"
+
+fn girth(drawn: Grain) -> F64 { F64(drawn.outline.area()).sqrt() }
+
+// Draws the silk that a grain is bedded in. This goes under all the grains, and shows in the gaps.
+pub fn silk_bed(drawn: Grain, body: Shape) -> Html {
+  "<path d='M{points(body.corners)}z' stroke-width='{whole(0.36 * girth(drawn))}'/>"
+}
+
+// Draws a thread that zigzags out from under a grain and back, all the way around it.
+pub fn silk_thread(drawn: Grain, body: Shape) -> Html {
+  var rng = dice_for(drawn), turns = List<Vector>()
+  size = girth(drawn)
+  for at, corner in body.corners {
+    edge = body.edge(at)
+    outward = Vector { x: edge.y, y: -edge.x }.times(size / edge.length())
+    stitches = 1 + whole(5.0 * edge.length() / size)
+    for stitch in 0..stitches {
+      foot = corner.plus(edge.times(F64(stitch) / F64(stitches)))
+      lean = edge.times((0.5 + wobble(edit rng, 0.9)) / F64(stitches))
+      turns.push(foot)
+      turns.push(foot.plus(lean).plus(outward.times(0.2 + wobble(edit rng, 0.07))))
+    }
+  }
+
+  "<path d='M{points(turns)}z' stroke-width='{whole(0.016 * size)}'/>"
+}
+
+// Draws the seam of silk along a grain's edge, over the grain.
+pub fn silk_seam(drawn: Grain, body: Shape) -> Html {
+  "<path d='M{points(body.corners)}z' stroke-width='{whole(0.028 * girth(drawn))}'/>"
 }

@@ -20,20 +20,25 @@ fn border(on: Tube) -> List<Vector> { band(on, -collar_depth, F64(on.length)) }
 
 pub fn bounds(on: Tube) -> Bounds { Outline(border(on).map(spot => spot.rounded())).bounds }
 
+// A grain's silk reaches beyond it, so this allows for twice its size.
 fn is_in_view(on: Tube, body: Shape) -> Bool {
-  body.corners.any(corner => on.lap_of(corner) > -0.5)
-    and body.corners.any(corner => on.lap_of(corner) < 0.5)
+  center = body.center()
+  laps = body.corners.map(corner => on.lap_of(corner.plus(corner.minus(center))))
+  laps.any(lap => lap > -0.5) and laps.any(lap => lap < 0.5)
 }
 
 pub fn draw(built: Case) -> Html {
   on = built.tube
-  var stones = List<Html>()
+  var beds = List<Html>(), threads = List<Html>(), stones = List<Html>(), seams = List<Html>()
   for stone in built.stones {
     stone.place.for_each_copy(spot => {
       body = Shape.of(spot)
       if is_in_view(on, body) {
         up = Vector { x: 0.0, y: 1.0 }.turned(on.frame(on.lap_of(body.center())).turn)
+        beds.push(paint.silk_bed(stone.grain, body))
+        threads.push(paint.silk_thread(stone.grain, body))
         stones.push(paint.stone(stone.grain, body, up))
+        seams.push(paint.silk_seam(stone.grain, body))
       }
     })
   }
@@ -41,9 +46,13 @@ pub fn draw(built: Case) -> Html {
   edge = paint.points(border(on))
   """
     <clipPath id='unrolled'><path d='M{edge}z'/></clipPath>
-    <g id='case' clip-path='url(#unrolled)'>
-    <path d='M{edge}z' fill='#2a2119'/>
-    <path d='M{paint.points(band(on, -collar_depth, 0.0))}z' fill='#e6d5ac'/>
-    {stones}</g>
+    <g id='case' clip-path='url(#unrolled)' fill='none' stroke-linejoin='round'>
+    <path d='M{edge}z' fill='#241d17'/>
+    <g stroke='#3f3122'>{beds}</g>
+    <g stroke='{paint.silk_color}' stroke-opacity='0.6'>{threads}</g>
+    <path d='M{paint.points(band(on, -collar_depth, 0.0))}z' fill='{paint.silk_color}'/>
+    {stones}
+    <g stroke='{paint.silk_color}'>{seams}</g>
+    </g>
     """
 }
