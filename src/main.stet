@@ -3,10 +3,12 @@ import cli
 import io
 import ./larva { Larva }
 import ./options { Options }
+import ./pile
+import ./poster
 import ./sheet
 
 // Unless the user counts them out, the grains have this much area, as a percentage of the tube's.
-const heap_percent = 120
+const heap_percent = 110
 
 fn build(chosen: Options) -> Larva {
   on = chosen.to_tube()
@@ -19,6 +21,13 @@ fn build(chosen: Options) -> Larva {
   larva.build(on, heap, chosen.to_habits(), gravel.smallest())
 }
 
+fn draw(builder: Larva, chosen: Options) -> Text {
+  if chosen.wrap { return sheet.mug_wrap(builder.case) }
+  gravel = chosen.to_gravel()
+  mound = pile.tip(builder.heap, gravel.smallest(), gravel.largest())
+  poster.draw(builder.case, mound, chosen.seed)
+}
+
 fn summary(builder: Larva) -> Text {
   stones = builder.case.stones
   covered = 100 * stones.sum(stone => stone.place.here.area()) / builder.case.tube.area()
@@ -29,7 +38,7 @@ fn summary(builder: Larva) -> Text {
 fn main() -> u8 {
   chosen = cli.read<Options>("caddis") catch e { return cli.report(e) }
   builder = build(chosen)
-  picture = sheet.mug_wrap(builder.case)
+  picture = draw(builder, chosen)
   io.save_or_print(chosen.out?.path(), add => add(picture)) catch e {
     return io.report(1, "caddis: {e}")
   }

@@ -53,3 +53,18 @@ test "a picture that can't be saved is reported" with scenarios {
     expect failed.stderr.contains("no such file or folder")
   })
 }
+
+test "the poster has the heap and a key to its minerals, and the wrap has just the case"
+    with scenarios {
+  with_tool(() => {
+    whole_poster = run_command("{small} --minerals garnet --grains 1").stdout
+    expect whole_poster.contains("<g id='case'") and whole_poster.contains("<g id='heap'")
+    expect whole_poster.contains(">garnet<") and not whole_poster.contains(">quartz<")
+    expect whole_poster.contains(">1 of 1 used<") and whole_poster.contains(">The heap: 0 rejects<")
+
+    // The collar adds 1.6 mm to the tube's length.
+    mug = run_command("--tail 30 --mouth 30 --length 12 --sizes 6 --wrap").stdout
+    expect mug.contains("width='30mm' height='13.6mm'")
+    expect mug.contains("<g id='case'") and not mug.contains("<g id='heap'")
+  })
+}

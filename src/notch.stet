@@ -90,7 +90,7 @@ pub fn Notch.new(built: Case, view: Frame, widest: F64) -> Notch {
     bounds = obstacle.bounds
     middle = Vector { x: F64(bounds.left + bounds.right), y: F64(bounds.bottom + bounds.top) }
     local = view.to_local(middle.times(0.5))
-    margin = reach + F64(bounds.right - bounds.left + bounds.top - bounds.bottom) / 2.0
+    margin = reach + F64(bounds.width() + bounds.height()) / 2.0
     if local.x.abs() < margin and local.y > -margin {
       neighbors.push(Zone(Shape.of(obstacle).mapped(corner => view.to_local(corner))))
     }

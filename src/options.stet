@@ -60,10 +60,11 @@ const usual_minerals = Minerals {
 // Fits grains around a widening tube as a caddisfly larva does, and draws the case as SVG.
 pub data Options {
   out: cli.File?,  // save the picture here, and don't print it
+  wrap: Bool,  // draw just the case, to go around a mug
   seed: Int = 1,  // which heap of grains to make
   sizes: Sizes = usual_sizes,  // millimeters across a grain
   minerals: Minerals = usual_minerals,  // what the grains are made of
-  grains: Size?,  // grains in the heap, or else there's a fifth more than the tube's area
+  grains: Size?,  // grains in the heap, or else there's a tenth more than the tube's area
   tail: Millimeters = 160,  // millimeters around the narrow end
   mouth: Millimeters = 250,  // millimeters around the wide end
   length: Millimeters = 130,  // millimeters along the wall

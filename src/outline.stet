@@ -10,6 +10,10 @@ pub data Point { x: Int, y: Int }
 
 pub data Bounds { left: Int, right: Int, bottom: Int, top: Int }
 
+pub fn Bounds.width(self) -> Int { @right - @left }
+
+pub fn Bounds.height(self) -> Int { @top - @bottom }
+
 // A polygon, whose corners go counterclockwise when y points up.
 pub type Outline { pub readonly corners: List<Point>, pub readonly bounds: Bounds }
   claim every corner in @corners { is_within(corner, @bounds) }

@@ -7,9 +7,9 @@ import ./wrap
 pub fn millimeters(micrometers: Int) -> Text { "{F64(micrometers) / F64(micrometers_per_mm)}" }
 
 // SVG's y points down, and the drawings' y points up.
-fn document(view: Bounds, drawing: Html) -> Text {
-  width = view.right - view.left
-  height = view.top - view.bottom
+pub fn document(view: Bounds, drawing: Html) -> Text {
+  width = view.width()
+  height = view.height()
   svg: Html = """
     <svg xmlns='http://www.w3.org/2000/svg' width='{millimeters(width)}mm' height='{millimeters(height)}mm' viewBox='{view.left} {-view.top} {width} {height}'>
     <title>Caddisfly Gravel Work</title>
