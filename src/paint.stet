@@ -12,15 +12,15 @@ data Pigment { lightness: F64, chroma: F64, hue_degrees: F64, spread: F64 }
 fn pigment_of(mineral: Mineral) -> Pigment {
   (lightness, chroma, hue_degrees, spread) = match mineral {
     :quartz => (0.90, 0.018, 70.0, 0.04)
-    :granite => (0.72, 0.040, 35.0, 0.06)
-    :sandstone => (0.74, 0.110, 75.0, 0.07)
-    :jasper => (0.57, 0.140, 42.0, 0.06)
-    :garnet => (0.43, 0.145, 12.0, 0.05)
-    :olivine => (0.62, 0.095, 122.0, 0.07)
-    :turquoise => (0.71, 0.095, 195.0, 0.06)
-    :slate => (0.52, 0.040, 245.0, 0.08)
+    :granite => (0.70, 0.036, 45.0, 0.06)
+    :sandstone => (0.73, 0.090, 74.0, 0.07)
+    :jasper => (0.54, 0.115, 42.0, 0.06)
+    :garnet => (0.42, 0.125, 12.0, 0.05)
+    :olivine => (0.58, 0.065, 120.0, 0.07)
+    :turquoise => (0.70, 0.080, 195.0, 0.06)
+    :slate => (0.48, 0.034, 245.0, 0.08)
     :basalt => (0.35, 0.012, 270.0, 0.05)
-    :pyrite => (0.79, 0.140, 92.0, 0.05)
+    :pyrite => (0.79, 0.115, 92.0, 0.05)
   }
 
   Pigment { lightness, chroma, hue_degrees, spread }
@@ -46,9 +46,85 @@ fn Pigment.lit(self, extra_light: F64) -> Color {
 }
 
 // Returns a spot as it's written in a path.
-pub fn coordinates(spot: Vector) -> Text { "{whole(spot.x)},{whole(spot.y)}" }
+fn coordinates(spot: Vector) -> Text { "{whole(spot.x)},{whole(spot.y)}" }
 
 pub fn points(corners: [Vector]) -> Text { corners.map(corner => coordinates(corner)).join(" ") }
+
+type Marking = flecks | layers | veins | glint
+
+table marking_of(mineral: Mineral) -> Marking {
+  :granite or :basalt or :olivine => :flecks
+  :sandstone or :jasper or :slate => :layers
+  :quartz or :turquoise           => :veins
+  :garnet or :pyrite              => :glint
+}
+
+fn between(from: Vector, to: Vector, share: F64) -> Vector {
+  from.plus(to.minus(from).times(share))
+}
+
+// Returns the spot that's this share of the way around a shape, counting each edge alike.
+fn around(face: Shape, share: F64) -> Vector {
+  edges = share * F64(face.corners.size)
+  at = whole(edges.floor()).floor_mod(face.corners.size)
+  face.corners[at].plus(face.edge(at).times(edges - edges.floor()))
+}
+
+fn strokes(path: Str, color: Color, width: F64) -> Html {
+  "<path d='{path}' fill='none' stroke='{color.text()}' stroke-width='{whole(width)}' stroke-linecap='round'/>"
+}
+
+// Returns a path of dots that are scattered over a face.
+fn dots(face: Shape, edit rng: random.Rng) -> Text {
+  center = face.center()
+  var path = ""
+  for _ in 0..12 {
+    spot = between(center, around(face, rng.float()), rng.float().sqrt())
+    path.add("M{coordinates(spot)}h0")
+  }
+
+  path
+}
+
+// Draws a mineral's markings on the top face of a grain.
+fn markings(marking: Marking, face: Shape, pigment: Pigment, edit rng: random.Rng) -> Html {
+  center = face.center()
+  size = face.diameter()
+  start = rng.float()
+  match marking {
+    :flecks => {
+      dark = strokes(dots(face, edit rng), pigment.lit(-0.17), 0.055 * size)
+      pale = strokes(dots(face, edit rng), pigment.lit(0.13), 0.04 * size)
+      "{dark}{pale}"
+    }
+    :layers => {
+      var layers = List<Html>()
+      for layer in 1..=4 {
+        depth = 0.1 * F64(layer) + wobble(edit rng, 0.025)
+        ends = points([around(face, start + depth), around(face, start - depth)])
+        shade = pigment.lit(if layer % 2 == 0 { 0.06 } else { -0.05 })
+        layers.push(strokes("M{ends}", shade, size * (0.04 + wobble(edit rng, 0.02))))
+      }
+
+      "{layers}"
+    }
+    :veins => {
+      fork = between(center, around(face, rng.float()), 0.4)
+      var path = ""
+      for branch in 0..3 {
+        heading = start + F64(branch) / 3.0
+        bend = between(fork, around(face, heading + wobble(edit rng, 0.1)), 0.5)
+        path.add("M{points([fork, bend, around(face, heading)])}")
+      }
+
+      strokes(path, pigment.lit(-0.13), 0.018 * size)
+    }
+    :glint => {
+      spark = points([face.corners[0], face.corners[1], between(center, face.corners[3], 0.5)])
+      "<path d='M{spark}z' fill='{pigment.lit(0.1).text()}'/>"
+    }
+  }
+}
 
 // Draws a grain as a flat top with a facet down to each edge. It's lit from the left of `up`. All
 // else comes from the grain and its corners, so its two halves match where the seam cuts it.
@@ -72,8 +148,9 @@ pub fn stone(drawn: Grain, body: Shape, up: Vector) -> Html {
     facets.push("<path d='M{corners}z' fill='{pigment.lit(0.09 * facing - 0.025).text()}'/>")
   }
 
+  marks = markings(marking_of(drawn.mineral), top, pigment, edit rng)
   """
-    <g><polygon class='grain-{drawn.number}' points='{points(body.corners)}' fill='{pigment.lit(0.0).text()}'/>{facets}</g>
+    <g><polygon class='grain-{drawn.number}' points='{points(body.corners)}' fill='{pigment.lit(0.0).text()}'/>{marks}{facets}</g>
 
     """
 }

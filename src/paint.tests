@@ -1,0 +1,18 @@
+import ./grain { Gravel }
+import ./outline { Outline, Point }
+
+fn spots_in(svg: Str) -> List<Point> {
+  svg.split_in(ascii_set(" 'Mzh")).filter_map(word => {
+    (x, y) = word.cut(',')
+    Point { x: try x.to_int(), y: try (try y).to_int() }
+  })
+}
+
+test "a grain's facets and markings stay on the grain" (seed: Int, mineral: Mineral) {
+  drawn = Gravel { sizes: [8000], minerals: [mineral] }.heap_of(1, seed)[0]
+  spots = spots_in(stone(drawn, Shape.of(drawn.outline), Vector { x: 0.0, y: 1.0 }).text())
+  expect spots.size > 5 * drawn.outline.corners.size
+  for spot in spots {
+    expect not outline.are_apart(drawn.outline, Outline([spot, spot, spot]))
+  }
+}
