@@ -1,5 +1,6 @@
 // These tests run the real main on a simulated machine.
 import server/scenarios { read_file, run_command }
+import ./audit
 
 fn with_tool(scene: fn()) { scenarios.run(main, autostart: false, scene) }
 
@@ -67,4 +68,54 @@ test "the poster has the heap and a key to its minerals, and the wrap has just t
     expect mug.contains("width='30mm' height='13.6mm'")
     expect mug.contains("<g id='case'") and not mug.contains("<g id='heap'")
   })
+}
+
+fn audit_poster(tail: Int, mouth: Int, length: Int, grains: Int, more: Str) {
+  line = "--tail {tail} --mouth {mouth} --length {length} --grains {grains} {more}"
+  svg = run_command(line).stdout
+  in_case = audit.grains_in(svg, "case")
+  in_heap = audit.grains_in(svg, "heap")
+  cone = audit.Cone { tail: F64(tail * 1000), mouth: F64(mouth * 1000), length: F64(length * 1000) }
+  expect cone.fault_in(in_case) is none
+  for at, reject in in_heap {
+    expect not in_heap[..at].any(other => audit.overlap(reject, other))
+  }
+
+  numbers = Set.of(in_case.map(it => it.number)).keys() + in_heap.map(it => it.number)
+  expect numbers.sorted() == List.filled_by(grains, number => number)
+}
+
+type Percent = Int where 0 <= it <= 100
+type Span = Int where 4 <= it <= 10_000
+type Few = Int where 1 <= it <= 3
+
+// Each size is a share of the range that's allowed, and so is the widening.
+test "the poster keeps the rules, for any tube and gravel" (
+  seed: Int,
+  tail: Span,
+  length: Span,
+  widening: Percent,
+  shares: [Percent; 2],
+  grains: Percent,
+  handful: Few,
+  angles: Few,
+) with scenarios {
+  set_time_limit(120s)
+  mouth = tail + min(2 * length, 10_000 - tail) * widening / 100
+  sizes = shares.map(share => sheet.millimeters(1000 + (tail * 250 - 1000) * share / 100)).join(",")
+  more = "--seed={seed} --sizes {sizes} --handful {handful} --angles {angles}"
+  with_tool(() => audit_poster(tail, mouth, length, grains / 3, more))
+}
+
+test "a full case keeps the rules" with scenarios {
+  (tail, mouth, length, sizes) = each(
+    (40, 60, 30, "2,4,10"),
+    (40, 40, 30, "2,4,10"),
+    (40, 100, 30, "3,10"),
+    (4, 20, 8, "1"),
+    (4, 4, 1, "1"),
+    (9999, 10_000, 4000, "600,2499"),
+  )
+
+  with_tool(() => audit_poster(tail, mouth, length, 200, "--sizes {sizes} --handful 3 --angles 4"))
 }

@@ -9,22 +9,18 @@ import ./tube { Tube, collar_depth }
 
 const arc_steps = 96
 
-// Returns the edge of the part of the tube that's between two heights.
-fn band(on: Tube, bottom: F64, top: F64) -> List<Vector> {
+// Returns the edge of the unrolled tube, along with its collar.
+fn border(on: Tube) -> List<Vector> {
   laps = List.filled_by(arc_steps + 1, step => F64(step) / F64(arc_steps) - 0.5)
-  laps.map(lap => on.frame(lap, bottom).origin)
-    + laps.reversed().map(lap => on.frame(lap, top).origin)
+  laps.map(lap => on.frame(lap, -collar_depth).origin)
+    + laps.reversed().map(lap => on.frame(lap, F64(on.length)).origin)
 }
-
-fn border(on: Tube) -> List<Vector> { band(on, -collar_depth, F64(on.length)) }
 
 pub fn bounds(on: Tube) -> Bounds { Outline(border(on).map(spot => spot.rounded())).bounds }
 
-// A grain's silk reaches beyond it, so this allows for twice its size.
+// A grain and its silk are within one diameter of its center, and no lap is shorter than the tail.
 fn is_in_view(on: Tube, body: Shape) -> Bool {
-  center = body.center()
-  laps = body.corners.map(corner => on.lap_of(corner.plus(corner.minus(center))))
-  laps.any(lap => lap > -0.5) and laps.any(lap => lap < 0.5)
+  on.lap_of(body.center()).abs() < 0.5 + body.diameter() / F64(on.tail)
 }
 
 pub fn draw(built: Case) -> Html {
@@ -44,13 +40,14 @@ pub fn draw(built: Case) -> Html {
   }
 
   edge = paint.points(border(on))
+  collar = built.collar.map(piece => "M{paint.points(Shape.of(piece.here).corners)}z")
   """
     <clipPath id='unrolled'><path d='M{edge}z'/></clipPath>
     <g id='case' clip-path='url(#unrolled)' fill='none' stroke-linejoin='round'>
     <path d='M{edge}z' fill='#241d17'/>
     <g stroke='#3f3122'>{beds}</g>
     <g stroke='{paint.silk_color}' stroke-opacity='0.6'>{threads}</g>
-    <path d='M{paint.points(band(on, -collar_depth, 0.0))}z' fill='{paint.silk_color}'/>
+    <path d='{collar.join("")}' fill='{paint.silk_color}'/>
     {stones}
     <g stroke='{paint.silk_color}'>{seams}</g>
     </g>

@@ -1,0 +1,148 @@
+// Reads a finished poster back, and checks the spec's rules on what's drawn. This is slow and plain
+// on purpose, and calls none of the program's code.
+
+data Spot { x: F64, y: F64 }
+pub data Polygon { number: Int, corners: List<Spot> }
+
+// Returns the grains that are drawn from the group with this id up to the next id, in order.
+pub fn grains_in(svg: Str, id: Str) -> List<Polygon> {
+  group = svg.cut_text("<g id='{id}'").1 else panic("the poster has no {id}")
+  group.cut_text("<g id=").0.split_text("<polygon class='grain-").list()[1..].map(element => {
+    [number, _, points, ..] = element.split('\'').list() else panic("a polygon has no points")
+    Polygon {
+      number: number.to_int() else panic("a grain has no number"),
+      corners: points.words().map(pair => {
+        [x, y] = pair.split(',').filter_map(it => it.to_float()) else panic("a corner is garbled")
+        Spot { x, y }
+      }),
+    }
+  })
+}
+
+fn Polygon.edges(self) -> List<(Spot, Spot)> {
+  List.filled_by(@corners.size, at => (@corners[at], @corners[(at + 1) % @corners.size]))
+}
+
+fn is_left_of(spot: Spot, from: Spot, to: Spot) -> Bool {
+  (to.x - from.x) * (spot.y - from.y) > (to.y - from.y) * (spot.x - from.x)
+}
+
+fn Polygon.has(self, spot: Spot) -> Bool {
+  @edges().all(((from, to)) => is_left_of(spot, from, to))
+}
+
+fn distance(a: Spot, b: Spot) -> F64 { (a.x - b.x).hypot(a.y - b.y) }
+
+fn Polygon.distance_to(self, spot: Spot) -> F64 {
+  var least = F64.infinity()
+  for (from, to) in @edges() {
+    along = (spot.x - from.x) * (to.x - from.x) + (spot.y - from.y) * (to.y - from.y)
+    share = (along / distance(from, to).powi(2)).clamp(0.0, 1.0)
+    foot = Spot { x: from.x + share * (to.x - from.x), y: from.y + share * (to.y - from.y) }
+    least = min(least, distance(foot, spot))
+  }
+
+  least
+}
+
+pub fn overlap(a: Polygon, b: Polygon) -> Bool {
+  a.has(b.corners[0]) or b.has(a.corners[0]) or a.edges().any(((p, q)) => {
+    b.edges().any(((r, s)) => {
+      is_left_of(r, p, q) != is_left_of(s, p, q) and is_left_of(p, r, s) != is_left_of(q, r, s)
+    })
+  })
+}
+
+// This allows 25 micrometers, and 2 more since a copy across the seam is rounded.
+fn touch(a: Polygon, b: Polygon) -> Bool {
+  a.corners.any(it => b.distance_to(it) <= 27.0) or b.corners.any(it => a.distance_to(it) <= 27.0)
+}
+
+pub data Cone { tail: F64, mouth: F64, length: F64 }
+
+fn Cone.angle(self) -> F64 { (@mouth - @tail) / @length }
+
+fn Cone.tip(self) -> Spot { Spot { x: 0.0, y: -@tail / @angle() } }
+
+fn Cone.height(self, spot: Spot) -> F64 {
+  if @angle() == 0.0 { spot.y } else { distance(spot, @tip()) + @tip().y }
+}
+
+// Returns how many times around the tube a spot is from the middle of the picture.
+fn Cone.laps(self, spot: Spot) -> F64 {
+  if @angle() == 0.0 { spot.x / @tail } else { spot.x.atan2(spot.y - @tip().y) / @angle() }
+}
+
+// Carries a grain around the tube by whole laps, to be as near the other as it can.
+fn Cone.beside(self, moved: Polygon, other: Polygon) -> Polygon {
+  laps = (@laps(other.corners[0]) - @laps(moved.corners[0])).round()
+  corners = moved.corners.map(spot => {
+    if @angle() == 0.0 { return Spot { x: spot.x + laps * @tail, y: spot.y } }
+    bearing = (@laps(spot) + laps) * @angle()
+    radius = distance(spot, @tip())
+    Spot { x: radius * bearing.sin(), y: radius * bearing.cos() + @tip().y }
+  })
+
+  Polygon { number: moved.number, corners }
+}
+
+// The starting rim is made of 48 straight pieces, whose ends stand a little above the true curve.
+fn Cone.is_on_rim(self, grain: Polygon) -> Bool {
+  lowest = if @angle() == 0.0 {
+    grain.corners.map(spot => spot.y).min_by(y => y) else panic("a grain has corners")
+  } else {
+    grain.distance_to(@tip()) + @tip().y
+  }
+
+  lowest <= 27.0 + @tail * @angle() * (0.505 / 48.0).powi(2) / 2.0
+}
+
+// Returns the first rule that the drawn case breaks.
+pub fn Cone.fault_in(self, drawn: [Polygon]) -> Text? {
+  for at, grain in drawn {
+    if not grain.corners.all(spot => 0.0 <= @height(spot) <= @length + 1.0) {
+      return "grain {grain.number} is off the end of the tube"
+    }
+
+    var is_resting = @is_on_rim(grain)
+    for earlier in drawn[..at] {
+      near = @beside(earlier, grain)
+      if earlier.number == grain.number {
+        if near.corners.any(spot => grain.distance_to(spot) > 2.0) {
+          return "the halves of grain {grain.number} don't meet"
+        }
+      } else if overlap(near, grain) {
+        return "grains {earlier.number} and {grain.number} overlap"
+      } else if touch(near, grain) {
+        is_resting = true
+      }
+    }
+
+    if not is_resting { return "grain {grain.number} floats" }
+
+    // Wherever a grain passes one edge of the picture, it has to come in at the other.
+    is_cut = grain.corners.any(spot => @laps(spot).abs() > 0.5)
+      and grain.corners.any(spot => @laps(spot).abs() < 0.5)
+    if is_cut and drawn.count(other => other.number == grain.number) != 2 {
+      return "half of grain {grain.number} is missing"
+    }
+  }
+
+  none
+}
+
+fn block(number: Int, x: F64, y: F64) -> Polygon {
+  corners = [(0.0, 0.0), (900.0, 0.0), (900.0, 900.0), (0.0, 900.0)]
+  Polygon { number, corners: corners.map(((across, up)) => Spot { x: x + across, y: y + up }) }
+}
+
+test "the audit finds each kind of fault" {
+  tube = Cone { tail: 8000.0, mouth: 8000.0, length: 2000.0 }
+  cut = [block(0, 3500.0, 5.0), block(0, -4500.0, 5.0)]
+  expect tube.fault_in(cut + [block(1, -3900.0, 910.0)]) is none
+  expect tube.fault_in(cut + [block(1, -3900.0, 900.0)]) == "grains 0 and 1 overlap"
+  expect tube.fault_in(cut + [block(1, -3900.0, 940.0)]) == "grain 1 floats"
+  expect tube.fault_in(cut + [block(1, 0.0, 1200.0)]) == "grain 1 is off the end of the tube"
+  expect tube.fault_in(cut[..1]) == "half of grain 0 is missing"
+  expect tube.fault_in([cut[0], block(0, -4490.0, 5.0)]) == "the halves of grain 0 don't meet"
+}
