@@ -83,9 +83,12 @@ fn Larva.fill(edit self, column: Int, fits: [Fit]) {
     }
   }
 
-  @next = (@next + min(@habits.handful, @heap.size)) % @heap.size
+  tried = @handful()
+  @next = (@next + tried.size) % @heap.size
   best = snuggest(fits) else {
-    @edge.seal(column)
+    // These grains would do no better a step to the side, and a large one has many such steps.
+    narrowest = tried.map(at => @heap[at].outline.bounds.width()).min() else panic("none was tried")
+    @edge.seal(column, reach: narrowest / 8)
     return
   }
 

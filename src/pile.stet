@@ -39,7 +39,10 @@ pub fn tip(rejects: [Grain], smallest_grain: Int, largest_grain: Int) -> Case {
   area = F64(rejects.sum(loose => loose.outline.area()))
   width = whole(4.0 * (area / slope).sqrt()) + 6 * largest_grain
   ground = Tube { tail: width, mouth: width, length: width }
-  var mound = Case(ground), edge = Rim(ground, smallest_grain)
+
+  // The mound needn't be snug, and following every speck among boulders would be slow.
+  finest = max(smallest_grain, largest_grain / 8)
+  var mound = Case(ground), edge = Rim(ground, finest)
   for at, loose in rejects {
     invariant mound.stones.size == at
     invariant every done in 0..at { mound.stones[done].grain == rejects[done] }

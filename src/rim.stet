@@ -86,5 +86,10 @@ pub fn Rim.raise(edit self, spot: Outline) {
   }
 }
 
-// Closes a notch for good.
-pub fn Rim.seal(edit self, column: Int) { @heights[column] = @tube.length }
+// Closes a notch for good, along with the rim for `reach` micrometers on either side.
+pub fn Rim.seal(edit self, column: Int, reach: Int = 0) {
+  side = reach * @heights.size / @tube.mouth
+  for closed in column - side..=column + side {
+    @heights[closed.floor_mod(@heights.size)] = @tube.length
+  }
+}

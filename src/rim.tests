@@ -51,3 +51,9 @@ test "on a cone, heights are measured along the wall" {
   edge.raise(Shape.of(roof(-3000, 3000)).mapped(corner => view.to_flat(corner)).rounded())
   expect (edge.heights[110] - 3000).abs() <= 1 and edge.heights.max() == edge.heights[110]
 }
+
+test "a wide seal reaches across the seam" {
+  var edge = small_rim()
+  edge.seal(1, reach: 2000)
+  expect edge.heights == [9000, 9000, 9000, 9000, 0, 0, 0, 0, 0, 9000]
+}

@@ -8,3 +8,7 @@ cmp printed.svg saved.svg
 
 # The larva should cover at least 85% of the tube, and have grains to spare.
 grep -E ' [1-9][0-9]* rejected, (8[5-9]|9[0-9])% of the tube covered$' summary
+
+# Specks among boulders, on the widest tube. This once took minutes.
+timeout 60 "$PROGRAM" --tail 10000 --mouth 10000 --length 400 --sizes 1,2500 --grains 30 \
+  --handful 3 --angles 6 > boulders.svg
