@@ -43,3 +43,31 @@ test "each grain of the handful is tried at each angle, and the losers wait thei
   builder.fill(0, fits)
   expect builder.handful().map(at => builder.heap[at].number) == [3, 4, 5]
 }
+
+test "a cemented grain is only turned and moved" (seed: Int) {
+  quick = Habits { handful: 2, angles: 5 }
+  for stone in build(cone(), gravel().heap_of(10, seed), quick, 2000).case.stones {
+    loose = Shape.of(stone.grain.outline)
+    placed = Shape.of(stone.place.here)
+    expect placed.corners.size == loose.corners.size and stone.place.here.area() > 0
+    for at in 0..loose.corners.size {
+      for other in 0..at {
+        before = loose.corners[at].minus(loose.corners[other]).length()
+        expect (placed.corners[at].minus(placed.corners[other]).length() - before).abs() < 1.5
+      }
+    }
+  }
+}
+
+// The heap is too small to reach the mouth, so no notch is sealed.
+test "each grain goes over what was then the deepest notch" {
+  tall = Tube { tail: 30_000, mouth: 45_000, length: 90_000 }
+  var edge = Rim(tall, 2000)
+  for stone in build(tall, gravel().heap_of(80, 6), usual(), 2000).case.stones {
+    column = edge.deepest_notch() else panic("the case is unfinished")
+    placed = Shape.of(stone.place.here)
+    center = edge.frame(column).to_local(placed.center())
+    expect center.x.abs() <= placed.diameter() / 2.0 + 20.0 and center.y >= -2.0
+    edge.raise(stone.place.here)
+  }
+}
