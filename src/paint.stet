@@ -19,7 +19,7 @@ fn pigment_of(mineral: Mineral) -> Pigment {
     :olivine => (0.58, 0.065, 120.0, 0.07)
     :turquoise => (0.70, 0.080, 195.0, 0.06)
     :slate => (0.48, 0.034, 245.0, 0.08)
-    :basalt => (0.35, 0.012, 270.0, 0.05)
+    :basalt => (0.39, 0.012, 270.0, 0.05)
     :pyrite => (0.79, 0.115, 92.0, 0.05)
   }
 
