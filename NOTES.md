@@ -12,3 +12,14 @@
 4. No grain is lost or used twice: each ends up either in the case or in the heap.
 5. Every grain is convex, and has one of the sizes and one of the minerals that I chose.
 6. The same options and seed give the same picture.
+
+## Other rules
+- A grain's longest measure is between 80% and 100% of its size.
+- The larva takes handfuls from the heap in order, and starts over when it gets to the end. With a very large `--grains`, some of the rejects were never picked up.
+- Small grains tend to win, so a case grows coarser toward its mouth, and the rejects are mostly large.
+- No grain sticks out past the mouth. A fit that would is left out, and if the whole handful would, that notch is closed for good.
+- A crack that's narrower than about half the smallest size isn't a notch.
+- If two fits score the same, the one that was tried first wins.
+- If the heap runs out, the unfinished case is still drawn, the summary says so, and the exit code is 0.
+- The starting rim is a silk collar of 48 straight pieces, 1.6 mm deep. It's drawn below the tail, so a wrap is that much taller than `--length`.
+- The rejects are drawn at the same scale as the case, and don't overlap either.
