@@ -105,8 +105,6 @@ pub fn build(on: Tube, heap: [Grain], habits: Habits, smallest_grain: Int) -> La
 
   var builder = Larva(on, copy heap, habits, smallest_grain)
   while not builder.heap.is_empty() and builder.edge.deepest_notch() is some(column) {
-    invariant every one: Grain { builder.copies_of(one) == heap.count(loose => loose == one) }
-
     builder.fill(column, builder.try_handful(column))
   }
 

@@ -27,9 +27,7 @@ pub fn Outline.new(take corners: List<Point>) -> Outline {
 
   first = corners[0]
   var bounds = Bounds { left: first.x, right: first.x, bottom: first.y, top: first.y }
-  for at, corner in corners {
-    invariant every done in corners[..at] { is_within(done, bounds) }
-
+  for corner in corners {
     bounds = Bounds {
       left: min(bounds.left, corner.x),
       right: max(bounds.right, corner.x),

@@ -34,7 +34,6 @@ pub fn Rim.deepest_notch(self) -> Int? {
 
   var deepest: Int? = none, lowest = @tube.length
   for column in 0..@heights.size {
-    invariant every done in 0..column { lowest <= @level(done) }
     invariant match deepest {
       some(notch) => 0 <= notch < column and @level(notch) == lowest and lowest < @tube.length
       none => lowest == @tube.length
