@@ -45,6 +45,26 @@ fn Polygon.distance_to(self, spot: Spot) -> F64 {
   least
 }
 
+fn Polygon.diameter(self) -> F64 {
+  spans = @corners.flat_map(a => @corners.map(b => distance(a, b)))
+  spans.max_by(span => span) else panic("a grain has corners")
+}
+
+// The size is in micrometers. This allows 3 more either way, since a grain's corners are rounded
+// when it's placed, and again in its copy across the seam.
+pub fn Polygon.has_size(self, size: Int) -> Bool {
+  0.8 * F64(size) - 3.0 <= @diameter() <= F64(size) + 3.0
+}
+
+pub fn Polygon.is_convex(self) -> Bool {
+  @edges().all(((from, to)) => @corners.count(it => is_left_of(it, from, to)) == @corners.size - 2)
+}
+
+// Returns the direction of the first edge, in degrees.
+pub fn Polygon.heading(self) -> F64 {
+  (@corners[1].y - @corners[0].y).atan2(@corners[1].x - @corners[0].x).to_degrees()
+}
+
 pub fn overlap(a: Polygon, b: Polygon) -> Bool {
   a.has(b.corners[0]) or b.has(a.corners[0]) or a.edges().any(((p, q)) => {
     b.edges().any(((r, s)) => {
@@ -145,4 +165,12 @@ test "the audit finds each kind of fault" {
   expect tube.fault_in(cut + [block(1, 0.0, 1200.0)]) == "grain 1 is off the end of the tube"
   expect tube.fault_in(cut[..1]) == "half of grain 0 is missing"
   expect tube.fault_in([cut[0], block(0, -4490.0, 5.0)]) == "the halves of grain 0 don't meet"
+}
+
+test "the audit finds a dent, and a grain of the wrong size" {
+  var grain = block(0, 0.0, 0.0)
+  expect grain.is_convex() and grain.has_size(1273) and grain.has_size(1590)
+  expect not grain.has_size(1260) and not grain.has_size(1600)
+  grain.corners[2] = Spot { x: 400.0, y: 400.0 }
+  expect not grain.is_convex()
 }

@@ -1,6 +1,8 @@
 // These tests run the real main on a simulated machine.
 import server/scenarios { read_file, run_command }
 import ./audit
+import ./grain
+import ./shape
 
 fn with_tool(scene: fn()) { scenarios.run(main, autostart: false, scene) }
 
@@ -70,15 +72,54 @@ test "the poster has the heap and a key to its minerals, and the wrap has just t
   })
 }
 
-fn audit_poster(tail: Int, mouth: Int, length: Int, grains: Int, more: Str) {
-  line = "--tail {tail} --mouth {mouth} --length {length} --grains {grains} {more}"
-  svg = run_command(line).stdout
+// Returns the first 12 grains of a case, in order, on a straight tube whose mouth they can't reach.
+fn first_cemented(habits: Str) -> List<audit.Polygon> {
+  svg = run_command("--tail 40 --mouth 40 --length 90 --sizes 6 --grains 40 {habits}").stdout
+  var drawn = audit.grains_in(svg, "case")
+  drawn.dedup_by(it => it.number)
+  drawn[..12]
+}
+
+test "--handful says how many grains compete for each notch" with scenarios {
+  handful = each(1, 2, 3)
+  with_tool(() => {
+    winners = first_cemented("--handful {handful} --angles 7").map(it => it.number)
+    expect winners.map(number => number / handful) == List.filled_by(12, turn => turn)
+    expect Set.of(winners.map(number => number % handful)).size == handful
+  })
+}
+
+test "--angles says how many ways a grain may face, evenly around a whole turn" with scenarios {
+  angles = each(1, 2, 3)
+  loose = grain.Gravel { sizes: [6000], minerals: [:slate] }.heap_of(40, 1)
+  with_tool(() => {
+    var ways = Set<Int>()
+    for placed in first_cemented("--minerals slate --handful 2 --angles {angles}") {
+      edge = shape.Shape.of(loose[placed.number].outline).edge(0)
+      steps = (placed.heading() - edge.y.atan2(edge.x).to_degrees()) * F64(angles) / 360.0
+      expect (steps - steps.round()).abs() < 0.002
+      ways.add(shape.whole(steps).floor_mod(angles))
+    }
+
+    expect ways.size == angles
+  })
+}
+
+// The tube is in millimeters, and the sizes are in micrometers.
+fn audit_poster(tail: Int, mouth: Int, length: Int, sizes: [Int], grains: Int, more: Str) {
+  tube = "--tail {tail} --mouth {mouth} --length {length}"
+  size_list = sizes.map(size => "{F64(size) / 1000.0}").join(",")
+  svg = run_command("{tube} --sizes {size_list} --grains {grains} {more}").stdout
   in_case = audit.grains_in(svg, "case")
   in_heap = audit.grains_in(svg, "heap")
   cone = audit.Cone { tail: F64(tail * 1000), mouth: F64(mouth * 1000), length: F64(length * 1000) }
   expect cone.fault_in(in_case) is none
   for at, reject in in_heap {
     expect not in_heap[..at].any(other => audit.overlap(reject, other))
+  }
+
+  for drawn in in_case + in_heap {
+    expect drawn.is_convex() and sizes.any(size => drawn.has_size(size))
   }
 
   numbers = Set.of(in_case.map(it => it.number)).keys() + in_heap.map(it => it.number)
@@ -102,20 +143,20 @@ test "the poster keeps the rules, for any tube and gravel" (
 ) with scenarios {
   set_time_limit(120s)
   mouth = tail + min(2 * length, 10_000 - tail) * widening / 100
-  sizes = shares.map(share => sheet.millimeters(1000 + (tail * 250 - 1000) * share / 100)).join(",")
-  more = "--seed={seed} --sizes {sizes} --handful {handful} --angles {angles}"
-  with_tool(() => audit_poster(tail, mouth, length, grains / 3, more))
+  sizes = shares.map(share => 1000 + (tail * 250 - 1000) * share / 100)
+  more = "--seed={seed} --handful {handful} --angles {angles}"
+  with_tool(() => audit_poster(tail, mouth, length, sizes, grains / 3, more))
 }
 
 test "a full case keeps the rules" with scenarios {
-  (tail, mouth, length, sizes) = each(
-    (40, 60, 30, "2,4,10"),
-    (40, 40, 30, "2,4,10"),
-    (40, 100, 30, "3,10"),
-    (4, 20, 8, "1"),
-    (4, 4, 1, "1"),
-    (9999, 10_000, 4000, "600,2499"),
+  (tail, mouth, length, sizes): (Int, Int, Int, List<Int>) = each(
+    (40, 60, 30, [2000, 4000, 10_000]),
+    (40, 40, 30, [2000, 4000, 10_000]),
+    (40, 100, 30, [3000, 10_000]),
+    (4, 20, 8, [1000]),
+    (4, 4, 1, [1000]),
+    (9999, 10_000, 4000, [600_000, 2_499_000]),
   )
 
-  with_tool(() => audit_poster(tail, mouth, length, 200, "--sizes {sizes} --handful 3 --angles 4"))
+  with_tool(() => audit_poster(tail, mouth, length, sizes, 200, "--handful 3 --angles 4"))
 }
