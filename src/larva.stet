@@ -54,8 +54,7 @@ fn Larva.try_handful(self, column: Int) -> List<Fit> {
   target = Notch(@case, @edge.frame(column), widest)
   var fits = List<Fit>()
   for heap_index in handful {
-    for angle in 0..@habits.angles {
-      spot = target.push_in(@heap[heap_index].outline, F64(angle) / F64(@habits.angles))
+    for spot in target.seats(@heap[heap_index].outline, @habits.angles) {
       if stays_below_mouth(@case.tube, spot) {
         fits.push(Fit { heap_index, spot, slack: target.slack(spot) })
       }

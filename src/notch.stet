@@ -172,11 +172,19 @@ fn Notch.seat(self, turned: Shape) -> Vector {
 
 // Returns the outline of a grain that's turned by this fraction of a full turn, and then pushed as
 // far into the notch as it will go.
-pub fn Notch.push_in(self, loose: Outline, fraction: F64) -> Outline {
+fn Notch.push_in(self, loose: Outline, fraction: F64) -> Outline {
   turn = Vector.toward(tau * fraction)
   turned = Shape.of(loose).mapped(corner => corner.turned(turn))
   center = @seat(turned)
   turned.mapped(corner => @view.to_flat(corner.plus(center))).rounded()
+}
+
+// Returns the grain's outline when it's pushed in at each of this many angles, which are spread
+// evenly around a whole turn.
+pub fn Notch.seats(self, loose: Outline, angles: Int) -> List<Outline> {
+  claim result.size == angles
+
+  List.filled_by(angles, angle => @push_in(loose, F64(angle) / F64(angles)))
 }
 
 const feelers_per_edge = 3

@@ -31,6 +31,16 @@ test "a long grain bridges a slot, but drops in when it's turned" {
   expect notch.push_in(block(0, 0, 2000, 1000), 0.25).bounds.bottom == 8
 }
 
+type Angles = Int where 1 <= it <= 48
+
+test "a grain is tried at angles that are spread evenly around a whole turn" (angles: Angles) {
+  for at, seated in slot(0.0).seats(block(0, 0, 2000, 1000), angles) {
+    degrees = F64(360 * at) / F64(angles)
+    long_side = Vector.toward(degrees.to_radians()).times(4000.0)
+    expect Shape.of(seated).edge(0).minus(long_side).length() < 1.5
+  }
+}
+
 test "a grain slides aside to get past a wall" {
   var built = Case(straight())
   wall = block(-2200, 2004, 2000, 2000)

@@ -49,7 +49,7 @@ pub fn tip(rejects: [Grain], smallest_grain: Int, largest_grain: Int) -> Case {
 
     column = emptiest_column(edge, F64(width) / F64(edge.heights.size))
     target = Notch(mound, edge.frame(column), Shape.of(loose.outline).diameter())
-    spots = List.filled_by(angles, angle => target.push_in(loose.outline, F64(angle) / F64(angles)))
+    spots = target.seats(loose.outline, angles)
     spot = spots.min_by(each_spot => each_spot.bounds.top) else panic("there's an angle to try")
     mound.cement(loose, spot) catch refusal { panic("a seated grain {refusal}") }
     edge.raise(spot)
