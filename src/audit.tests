@@ -19,6 +19,14 @@ pub fn grains_in(svg: Str, id: Str) -> List<Polygon> {
   })
 }
 
+// Returns each piece of lettering on the poster, in order.
+pub fn lettering_in(svg: Str) -> List<Text> {
+  svg.split_text("<text ").list()[1..].map(element => {
+    rest = element.cut('>').1 else panic("a text has no words")
+    "{rest.cut('<').0}"
+  })
+}
+
 fn Polygon.edges(self) -> List<(Spot, Spot)> {
   List.filled_by(@corners.size, at => (@corners[at], @corners[(at + 1) % @corners.size]))
 }

@@ -72,6 +72,29 @@ test "the poster has the heap and a key to its minerals, and the wrap has just t
   })
 }
 
+test "the key, the captions and the summary count the grains that are drawn" with scenarios {
+  // The second tube is too short for any grain, so its key has only rejects.
+  tube = each("--tail 30 --mouth 40 --length 12", "--tail 30 --mouth 30 --length 1")
+  loose = grain.Gravel { sizes: [4000], minerals: [:slate, :quartz, :slate] }.heap_of(70, 9)
+  with_tool(() => {
+    made = run_command("{tube} --sizes 4 --minerals slate,quartz,slate --grains 70 --seed 9")
+    used = Set.of(audit.grains_in(made.stdout, "case").map(it => it.number))
+    rejects = audit.grains_in(made.stdout, "heap").size
+    var key = List<Text>()
+    for mineral in [grain.Mineral.quartz, :slate] {
+      kind = loose.filter(it => it.mineral == mineral)
+      expect kind.any(it => not used.has(it.number))
+      key.append([mineral.name, "{kind.count(it => used.has(it.number))} of {kind.size} used"])
+    }
+
+    words = audit.lettering_in(made.stdout)
+    expect words[1].ends_with(" No. 9")
+    expect words[2..]
+      == key + ["The case, unrolled: {used.size} grains", "The heap: {rejects} rejects"]
+    expect made.stderr.starts_with("caddis: {used.size} cemented, {rejects} rejected, ")
+  })
+}
+
 // Returns the first 12 grains of a case, in order, on a straight tube whose mouth they can't reach.
 fn first_cemented(habits: Str) -> List<audit.Polygon> {
   svg = run_command("--tail 40 --mouth 40 --length 90 --sizes 6 --grains 40 {habits}").stdout
