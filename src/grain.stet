@@ -1,6 +1,7 @@
 // Makes the heap of grains that the larva chooses from.
 import math { tau }
 import random
+import ./form
 import ./outline { Outline }
 import ./shape { Shape, Vector }
 
@@ -30,6 +31,13 @@ pub fn Gravel.smallest(self) -> Int { @sizes.min() else panic("gravel has a size
 
 pub fn Gravel.largest(self) -> Int { @sizes.max() else panic("gravel has a size") }
 
+// The grain is convex, and has one of these sizes and one of these minerals.
+pub spec fn Gravel.allows(self, made: Grain) -> Bool {
+  form.is_convex(made.outline)
+    and @minerals.has(made.mineral)
+    and any size in @sizes { form.has_size(made.outline, size) }
+}
+
 fn uniform(edit rng: random.Rng, low: F64, high: F64) -> F64 { low + (high - low) * rng.float() }
 
 // Corners that are taken in order around an ellipse always make a convex polygon. Each stays near
@@ -50,6 +58,8 @@ fn chip(edit rng: random.Rng, mineral: Mineral) -> Shape {
 
 // A grain depends only on the seed and its number, so a larger heap begins with the smaller one.
 fn Gravel.grain(self, seed: Int, number: Int) -> Grain {
+  claim @allows(result) and result.number == number
+
   var rng = random.stream(seed, number)
   size = @sizes[rng.below(@sizes.size)]
   mineral = @minerals[rng.below(@minerals.size)]
@@ -58,15 +68,23 @@ fn Gravel.grain(self, seed: Int, number: Int) -> Grain {
 
   // This leaves a margin for rounding, so that the grain is within 80% to 100% of its size.
   scale = F64(size) * uniform(edit rng, 0.802, 0.998) / rough.diameter()
-  Grain { number, mineral, outline: rough.mapped(it => it.minus(center).times(scale)).rounded() }
+  made = rough.mapped(it => it.minus(center).times(scale)).rounded()
+  if not form.has_no_dent(made) { panic("a new grain isn't convex") }
+  if not form.fits_size(made, size) { panic("a new grain is the wrong size") }
+  Grain { number, mineral, outline: made }
 }
 
 pub fn Gravel.heap_of(self, count: Size, seed: Int) -> List<Grain> {
+  claim result.size == count
+  claim every at, made in result { @allows(made) and made.number == at }
+
   List.filled_by(count, number => @grain(seed, number))
 }
 
 // Returns the smallest heap whose grains add up to this many square micrometers.
 pub fn Gravel.heap_covering(self, area: Int, seed: Int) -> List<Grain> {
+  claim every at, made in result { @allows(made) and made.number == at }
+
   var heap = List<Grain>(), covered = 0
   while covered < area {
     next = @grain(seed, heap.size)

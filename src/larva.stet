@@ -31,7 +31,7 @@ pub type Larva {
   pub readonly case: Case,
   pub readonly heap: List<Grain>,
   edge: Rim,
-  habits: Habits,
+  pub readonly habits: Habits,
   // The larva works through the heap from here, and wraps around, so every grain gets its turn.
   next: Int,
 }
@@ -65,7 +65,7 @@ fn Larva.try_handful(self, column: Int) -> List<Fit> {
 }
 
 // Every grain is either in the case or in the heap, so this never changes.
-spec fn Larva.copies_of(self, one: Grain) -> Int {
+pub spec fn Larva.copies_of(self, one: Grain) -> Int {
   @case.stones.count(stone => stone.grain == one) + @heap.count(loose => loose == one)
 }
 
@@ -101,6 +101,7 @@ fn Larva.fill(edit self, column: Int, fits: [Fit]) {
 pub fn build(on: Tube, heap: [Grain], habits: Habits, smallest_grain: Int) -> Larva {
   // No grain is lost, made up or used twice.
   claim every one: Grain { result.copies_of(one) == heap.count(loose => loose == one) }
+  claim result.case.tube == on and result.habits == habits
 
   var builder = Larva(on, copy heap, habits, smallest_grain)
   while not builder.heap.is_empty() and builder.edge.deepest_notch() is some(column) {

@@ -1,6 +1,7 @@
 // Reads the options, has the larva build its case, and writes the picture.
 import cli
 import io
+import ./grain { Grain }
 import ./larva { Larva }
 import ./options { Options }
 import ./pile
@@ -10,7 +11,21 @@ import ./sheet
 // Unless the user counts them out, the grains have this much area, as a percentage of the tube's.
 const heap_percent = 110
 
-fn build(chosen: Options) -> Larva {
+// Neither this nor `draw` can read a clock or draw on chance, so the options decide the picture.
+fn build(chosen: Options) -> Larva uses nothing {
+  // The larva has the tube and the habits that were asked for.
+  claim result.case.tube.tail == 1000 * chosen.tail
+    and result.case.tube.mouth == 1000 * chosen.mouth
+    and result.case.tube.length == 1000 * chosen.length
+  claim result.habits.handful == chosen.handful and result.habits.angles == chosen.angles
+
+  // Each grain in the case or the heap is there once, is convex, and has a chosen size and mineral.
+  claim every one: Grain {
+    if result.copies_of(one) > 0 {
+      result.copies_of(one) == 1 and chosen.to_gravel().allows(one)
+    }
+  }
+
   on = chosen.to_tube()
   gravel = chosen.to_gravel()
   heap = match chosen.grains {
@@ -21,7 +36,7 @@ fn build(chosen: Options) -> Larva {
   larva.build(on, heap, chosen.to_habits(), gravel.smallest())
 }
 
-fn draw(builder: Larva, chosen: Options) -> Text {
+fn draw(builder: Larva, chosen: Options) -> Text uses nothing {
   if chosen.wrap { return sheet.mug_wrap(builder.case) }
   gravel = chosen.to_gravel()
   mound = pile.tip(builder.heap, gravel.smallest(), gravel.largest())

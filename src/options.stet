@@ -91,6 +91,8 @@ pub fn Options.to_tube(self) -> Tube {
 }
 
 pub fn Options.to_gravel(self) -> Gravel {
+  claim result.sizes == @sizes.micrometers and result.minerals == @minerals.kinds
+
   Gravel { sizes: @sizes.micrometers, minerals: @minerals.kinds }
 }
 

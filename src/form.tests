@@ -1,0 +1,17 @@
+fn polygon(corners: [(Int, Int)]) -> Outline { Outline(corners.map(((x, y)) => Point { x, y })) }
+
+test "a polygon isn't convex if it's dented, flat at a corner, clockwise or a star" {
+  expect has_no_dent(polygon([(0, 0), (10, 0), (6, 6), (0, 10)]))
+  expect not has_no_dent(polygon([(0, 0), (10, 0), (4, 4), (0, 10)]))
+  expect not has_no_dent(polygon([(0, 0), (10, 0), (5, 5), (0, 10)]))
+  expect not has_no_dent(polygon([(0, 0), (0, 10), (10, 0)]))
+
+  // This turns left at every corner, but goes around twice.
+  expect not has_no_dent(polygon([(0, 10), (-6, -8), (10, 3), (-10, 3), (6, -8)]))
+}
+
+test "a grain's longest measure is from 80% to 100% of its size" {
+  wedge = polygon([(0, 0), (600, 0), (0, 800)])
+  expect fits_size(wedge, 1000) and fits_size(wedge, 1250)
+  expect not fits_size(wedge, 999) and not fits_size(wedge, 1251)
+}
