@@ -1,5 +1,6 @@
-// The larva's case. A grain can only get in through `cement`, which refuses one that would overlap
-// or float, so the code that finds a place for it needn't be trusted.
+// The larva's case. A grain can only get in through `cement`, which refuses one that would overlap,
+// float or change its form, so the code that finds a place for it needn't be trusted.
+import ./form
 import ./grain { Grain }
 import ./outline { Outline, are_apart, are_in_contact, are_touching, have_line_between }
 import ./tube { Tube, Wrapped }
@@ -12,6 +13,8 @@ pub type Case {
   pub readonly collar: List<Wrapped>,
   pub readonly stones: List<Stone>,
 }
+  // What's cemented is the grain's own outline, turned and moved.
+  claim every stone in @stones { form.is_placing_of(stone.place.here, stone.grain.outline) }
   // No two grains overlap, even across the seam.
   claim every at in 0..@stones.size {
     every before in 0..at { is_clear_of(@stones[at].place.here, @stones[before].place) }
@@ -59,7 +62,7 @@ pub fn Case.new(on: Tube) -> Case {
   Case { tube: on, collar: on.collar(), stones: [] }
 }
 
-pub type Refusal = overlaps | floats
+pub type Refusal = is_misshapen | overlaps | floats
 
 // Adds a grain whose outline, turned and moved into place, is `spot`.
 pub fn Case.cement(edit self, added: Grain, spot: Outline) {
@@ -70,6 +73,8 @@ pub fn Case.cement(edit self, added: Grain, spot: Outline) {
       and @stones[@stones.size - 1].grain == added
       and @stones[@stones.size - 1].place.here == spot
   }
+
+  if not form.keeps_form(spot, added.outline) { fail Refusal.is_misshapen }
 
   place = @tube.wrap(spot)
   is_clear = are_apart(spot, place.later)

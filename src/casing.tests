@@ -3,15 +3,18 @@ import ./outline { Point }
 // The seam is at x = -20,000 and again at x = 20,000.
 fn empty_case() -> Case { Case(Tube { tail: 40_000, mouth: 40_000, length: 50_000 }) }
 
-fn Case.cement_block(edit self, x: Int, y: Int, width: Int = 4000) {
+fn block_at(x: Int, y: Int, width: Int) -> Outline {
   top = y + 4000
-  block = Outline([
+  Outline([
     Point { x, y },
     Point { x: x + width, y },
     Point { x: x + width, y: top },
     Point { x, y: top },
   ])
+}
 
+fn Case.cement_block(edit self, x: Int, y: Int, width: Int = 4000) {
+  block = block_at(x, y, width)
   @cement(Grain { number: @stones.size, mineral: :slate, outline: block }, block)
 }
 
@@ -43,4 +46,11 @@ test "grains overlap and rest across the seam, in both directions" {
 test "a grain can't reach around the tube to meet itself" {
   var built = empty_case()
   expect built.cement_block(-20_000, 10, width: 40_000) fails :overlaps
+}
+
+test "a grain can't be cemented with another grain's outline" {
+  var built = empty_case()
+  loose = Grain { number: 0, mineral: :slate, outline: block_at(-2000, -2000, 4000) }
+  expect built.cement(loose, block_at(0, 10, 3990)) fails :is_misshapen
+  built.cement(loose, block_at(0, 10, 4000))
 }

@@ -15,3 +15,13 @@ test "a grain's longest measure is from 80% to 100% of its size" {
   expect fits_size(wedge, 1000) and fits_size(wedge, 1250)
   expect not fits_size(wedge, 999) and not fits_size(wedge, 1251)
 }
+
+test "a grain keeps its form if it's turned and moved, but not stretched, flipped or chipped" {
+  wedge = polygon([(0, 0), (600, 0), (0, 800)])
+  expect keeps_form(polygon([(50, 50), (50, 650), (-750, 50)]), wedge)
+  expect keeps_form(polygon([(0, 0), (603, 0), (0, 797)]), wedge)
+  expect not keeps_form(polygon([(0, 0), (604, 0), (0, 800)]), wedge)
+  expect not keeps_form(polygon([(0, 0), (600, 0), (0, 796)]), wedge)
+  expect not keeps_form(polygon([(0, 0), (-600, 0), (0, 800)]), wedge)
+  expect not keeps_form(wedge, polygon([(0, 0), (600, 0), (0, 800), (-100, 400)]))
+}
