@@ -15,6 +15,13 @@ pub type Case {
 }
   // What's cemented is the grain's own outline, turned and moved.
   claim every stone in @stones { form.is_placing_of(stone.place.here, stone.grain.outline) }
+  // The copies across the seam are one lap away, and have the same form.
+  claim every piece in @collar { @tube.wraps(piece) }
+  claim every stone in @stones {
+    @tube.wraps(stone.place)
+      and form.is_placing_of(stone.place.earlier, stone.place.here)
+      and form.is_placing_of(stone.place.later, stone.place.here)
+  }
   // No two grains overlap, even across the seam.
   claim every at in 0..@stones.size {
     every before in 0..at { is_clear_of(@stones[at].place.here, @stones[before].place) }
@@ -74,9 +81,12 @@ pub fn Case.cement(edit self, added: Grain, spot: Outline) {
       and @stones[@stones.size - 1].place.here == spot
   }
 
-  if not form.keeps_form(spot, added.outline) { fail Refusal.is_misshapen }
-
   place = @tube.wrap(spot)
+  is_true_to_form = form.keeps_form(spot, added.outline)
+    and form.keeps_form(place.earlier, spot)
+    and form.keeps_form(place.later, spot)
+  if not is_true_to_form { fail Refusal.is_misshapen }
+
   is_clear = are_apart(spot, place.later)
     and @collar.all(piece => misses(spot, piece))
     and @stones.all(stone => misses(spot, stone.place))

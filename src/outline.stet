@@ -24,6 +24,7 @@ spec fn is_within(point: Point, bounds: Bounds) -> Bool {
 
 pub fn Outline.new(take corners: List<Point>) -> Outline {
   require corners.size >= 3
+  claim result.corners == old corners
 
   first = corners[0]
   var bounds = Bounds { left: first.x, right: first.x, bottom: first.y, top: first.y }

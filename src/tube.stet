@@ -4,7 +4,7 @@
 // The origin is the middle of the starting rim, and y points toward the mouth. A place on the tube
 // is named by its `lap`, which goes from -0.5 to 0.5 between the two sides of the seam, and its
 // `height` along the wall. All lengths are in micrometers.
-import ./outline { Outline }
+import ./outline { Outline, Point }
 import ./shape { Shape, Vector }
 
 // The fan's angle, in radians, is the tube's widening divided by its length. If it were much more
@@ -50,6 +50,59 @@ pub fn Tube.lap_of(self, flat: Vector) -> F64 {
   flat.x.atan2(flat.y + F64(@tail) / @flare()) / @flare()
 }
 
+// Sines and cosines are counted in parts of this, which is as fine as a float near 1 can be.
+const trig_unit = 1 << 52
+
+fn in_trig_units(ratio: F64) -> Int {
+  (ratio * F64(trig_unit)).round().to_int_clamped(-trig_unit, trig_unit)
+}
+
+// Going around the tube by `laps`, which is 1 or -1, takes `from` to `to`, rounded to the grid.
+// A straight tube's pattern repeats exactly. A cone's is turned clockwise about the fan's tip, by
+// the fan's angle.
+pub spec fn Tube.carries(self, from: Point, to: Point, laps: Int) -> Bool {
+  widening = @mouth - @tail
+  if widening == 0 { return to.x == from.x + laps * @tail and to.y == from.y }
+
+  // The tip is at y = -tail * length / widening. These are measured from it, times the widening.
+  from_x = widening * from.x
+  from_y = widening * from.y + @tail * @length
+  to_x = widening * to.x
+  to_y = widening * to.y + @tail * @length
+
+  angle = F64(widening) / F64(@length)
+  cos = in_trig_units(angle.cos())
+  sin = laps * in_trig_units(angle.sin())
+  micrometer = widening * trig_unit
+  2 * (cos * from_x + sin * from_y - trig_unit * to_x).abs() <= micrometer
+    and 2 * (cos * from_y - sin * from_x - trig_unit * to_y).abs() <= micrometer
+}
+
+fn nearest_quotient(dividend: i128, divisor: i128) -> Int {
+  require divisor > 0
+  claim 2 * (dividend - result * divisor).abs() <= divisor
+
+  Int((2 * dividend + divisor).floor_div(2 * divisor))
+}
+
+// This decides whether grains meet across the seam, so it takes nothing from floats but one angle's
+// sine and cosine.
+fn Tube.carry(self, point: Point, laps: Int) -> Point {
+  claim @carries(point, result, laps)
+
+  if @mouth == @tail { return Point { x: point.x + laps * @tail, y: point.y } }
+  widening = i128(@mouth - @tail)
+  tip = i128(@tail) * @length
+  x = widening * point.x
+  y = widening * point.y + tip
+  cos = in_trig_units(@flare().cos())
+  sin = laps * in_trig_units(@flare().sin())
+  Point {
+    x: nearest_quotient(x * cos + y * sin, widening * trig_unit),
+    y: nearest_quotient(y * cos - x * sin - tip * trig_unit, widening * trig_unit),
+  }
+}
+
 // An outline on the tube, along with where it comes around again a lap earlier and a lap later.
 pub type Wrapped {
   pub readonly here: Outline,
@@ -57,16 +110,22 @@ pub type Wrapped {
   pub readonly later: Outline,
 }
 
-pub fn Tube.wrap(self, take here: Outline) -> Wrapped {
-  claim result.here == old here
+// Corner for corner, the copies are one lap to either side on this tube.
+pub spec fn Tube.wraps(self, place: Wrapped) -> Bool {
+  place.earlier.corners.size == place.here.corners.size
+    and place.later.corners.size == place.here.corners.size
+    and every at, corner in place.here.corners {
+      @carries(corner, place.earlier.corners[at], -1)
+        and @carries(corner, place.later.corners[at], 1)
+    }
+}
 
-  flat = Shape.of(here)
-  lap = @frame(1.0)
-  Wrapped {
-    here,
-    earlier: flat.mapped(corner => lap.to_local(corner)).rounded(),
-    later: flat.mapped(corner => lap.to_flat(corner)).rounded(),
-  }
+pub fn Tube.wrap(self, take here: Outline) -> Wrapped {
+  claim result.here == old here and @wraps(result)
+
+  earlier = Outline(here.corners.map(corner => @carry(corner, -1)))
+  later = Outline(here.corners.map(corner => @carry(corner, 1)))
+  Wrapped { here, earlier, later }
 }
 
 pub fn Wrapped.for_each_copy(self, visit: fn(Outline)) {
@@ -81,6 +140,8 @@ pub const collar_depth = 1600.0
 // The starting rim is the top of a collar of straight pieces, so a grain rests on it just as it
 // does on another grain. The pieces overlap a little, to leave no crack.
 pub fn Tube.collar(self) -> List<Wrapped> {
+  claim every piece in result { @wraps(piece) }
+
   half = 0.505 * F64(@tail) / F64(collar_pieces)
   piece = Shape {
     corners: [

@@ -1,5 +1,4 @@
 import math { pi }
-import ./outline { Point }
 
 // This unrolls into a quarter of a ring, whose tip is 100 mm below the origin.
 fn quarter() -> Tube { Tube { tail: 157_080, mouth: 314_160, length: 100_000 } }
@@ -32,6 +31,26 @@ test "an outline comes around again, turned by the fan's angle" {
   expect on_cone.later.corners[1] == Point { x: 100_000, y: -101_000 }
   expect on_cone.earlier.corners[2] == Point { x: -102_000, y: -100_000 }
   expect straight().wrap(Outline(corners)).later.corners[2] == Point { x: 80_000, y: 2000 }
+}
+
+type Millimeters = Int where 1 <= it <= 10_000
+
+// The copies are worked out in whole numbers, and the frames in floats, so each checks the other.
+test "on any tube, a copy is at the same height and one lap away" (
+  tail: Millimeters,
+  length: Millimeters,
+  widening: u16,
+  lap: i8,
+  height: u8,
+) {
+  mouth = tail + Int(widening) % (widest_flare * length + 1)
+  any_tube = Tube { tail: 1000 * tail, mouth: 1000 * mouth, length: 1000 * length }
+  point = any_tube.frame(F64(lap) / 256.0, F64(any_tube.length * height) / 255.0).origin.rounded()
+  flat = Vector.of(point)
+  for laps in [-1, 1] {
+    expected = any_tube.frame(any_tube.lap_of(flat) + F64(laps), any_tube.height_of(flat)).origin
+    expect Vector.of(any_tube.carry(point, laps)).minus(expected).length() < 0.71
+  }
 }
 
 test "the collar has no crack, even at the seam" {
