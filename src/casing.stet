@@ -22,6 +22,10 @@ pub type Case {
       and form.is_placing_of(stone.place.earlier, stone.place.here)
       and form.is_placing_of(stone.place.later, stone.place.here)
   }
+  // No grain is so far around that it could meet another beyond those copies.
+  claim every stone in @stones {
+    every corner in stone.place.here.corners { @tube.is_within_a_lap(corner) }
+  }
   // No two grains overlap, even across the seam.
   claim every at in 0..@stones.size {
     every before in 0..at { is_clear_of(@stones[at].place.here, @stones[before].place) }
@@ -69,7 +73,7 @@ pub fn Case.new(on: Tube) -> Case {
   Case { tube: on, collar: on.collar(), stones: [] }
 }
 
-pub type Refusal = is_misshapen | overlaps | floats
+pub type Refusal = strays | is_misshapen | overlaps | floats
 
 // Adds a grain whose outline, turned and moved into place, is `spot`.
 pub fn Case.cement(edit self, added: Grain, spot: Outline) {
@@ -80,6 +84,8 @@ pub fn Case.cement(edit self, added: Grain, spot: Outline) {
       and @stones[@stones.size - 1].grain == added
       and @stones[@stones.size - 1].place.here == spot
   }
+
+  if not spot.corners.all(corner => @tube.has_in_reach(corner)) { fail Refusal.strays }
 
   place = @tube.wrap(spot)
   is_true_to_form = form.keeps_form(spot, added.outline)
@@ -103,4 +109,36 @@ pub fn Case.cement(edit self, added: Grain, spot: Outline) {
 pub fn Case.for_each_obstacle(self, visit: fn(Outline)) {
   for piece in @collar { piece.for_each_copy(visit) }
   for stone in @stones { stone.place.for_each_copy(visit) }
+}
+
+// On a straight tube, no two grains overlap however many times the pattern is repeated sideways.
+pub proof fn repeats_never_overlap(built: Case, at: Int, before: Int, laps: Int, repeat: Outline) {
+  require built.tube.tail == built.tube.mouth, 0 <= before < at < built.stones.size
+  require is_shifted(repeat, built.stones[before].place.here, laps * built.tube.tail)
+  claim have_line_between(built.stones[at].place.here, repeat)
+
+  spot = built.stones[at].place.here
+  other = built.stones[before].place
+  prove is_clear_of(spot, other) and built.tube.wraps(other)
+  prove every corner in spot.corners { corner.x.abs() < built.tube.tail }
+  prove every corner in other.here.corners { corner.x.abs() < built.tube.tail }
+  if laps >= 2 {
+    prove laps * built.tube.tail >= 2 * built.tube.tail
+    prove outline.comes_before(spot.corners, repeat.corners, 1, 0)
+  } else if laps <= -2 {
+    prove laps * built.tube.tail <= -2 * built.tube.tail
+    prove outline.comes_before(spot.corners, repeat.corners, -1, 0)
+  } else if laps == 1 {
+    prove repeat.corners == other.later.corners
+  } else if laps == -1 {
+    prove repeat.corners == other.earlier.corners
+  } else {
+    prove repeat.corners == other.here.corners
+  }
+}
+
+spec fn is_shifted(moved: Outline, first: Outline, across: Int) -> Bool {
+  moved.corners.size == first.corners.size and every at, corner in moved.corners {
+    corner.x == first.corners[at].x + across and corner.y == first.corners[at].y
+  }
 }

@@ -54,3 +54,11 @@ test "a grain can't be cemented with another grain's outline" {
   expect built.cement(loose, block_at(0, 10, 3990)) fails :is_misshapen
   built.cement(loose, block_at(0, 10, 4000))
 }
+
+test "a grain can't creep around the tube to overlap another from two laps away" {
+  side = each(-1, 1)
+  var built = empty_case()
+  built.cement_block(side * 1000 - 2000, 10)
+  built.cement_block(side * 37_999 - 2000, 4020)
+  expect built.cement_block(side * 41_000 - 2000, 8030) fails :strays
+}

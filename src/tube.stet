@@ -85,22 +85,45 @@ fn nearest_quotient(dividend: i128, divisor: i128) -> Int {
   Int((2 * dividend + divisor).floor_div(2 * divisor))
 }
 
+// Measures a point from the fan's tip. It's multiplied by the widening, to keep it whole.
+fn Tube.from_tip(self, point: Point) -> (i128, i128) {
+  widening = i128(@mouth - @tail)
+  (widening * point.x, widening * point.y + i128(@tail) * @length)
+}
+
 // This decides whether grains meet across the seam, so it takes nothing from floats but one angle's
 // sine and cosine.
 fn Tube.carry(self, point: Point, laps: Int) -> Point {
   claim @carries(point, result, laps)
 
   if @mouth == @tail { return Point { x: point.x + laps * @tail, y: point.y } }
-  widening = i128(@mouth - @tail)
+  (x, y) = @from_tip(point)
   tip = i128(@tail) * @length
-  x = widening * point.x
-  y = widening * point.y + tip
+  micrometer = i128(@mouth - @tail) * trig_unit
   cos = in_trig_units(@flare().cos())
   sin = laps * in_trig_units(@flare().sin())
   Point {
-    x: nearest_quotient(x * cos + y * sin, widening * trig_unit),
-    y: nearest_quotient(y * cos - x * sin - tip * trig_unit, widening * trig_unit),
+    x: nearest_quotient(x * cos + y * sin, micrometer),
+    y: nearest_quotient(y * cos - x * sin - tip * trig_unit, micrometer),
   }
+}
+
+// The point is less than one lap from the middle of the picture, on either side. Two such points
+// are less than two laps apart, so only one copy on each side is needed to tell if they meet.
+pub spec fn Tube.is_within_a_lap(self, point: Point) -> Bool {
+  widening = @mouth - @tail
+  if widening == 0 { return point.x.abs() < @tail }
+  angle = F64(widening) / F64(@length)
+  widening * point.x.abs() * in_trig_units(angle.cos())
+    < (widening * point.y + @tail * @length) * in_trig_units(angle.sin())
+}
+
+pub fn Tube.has_in_reach(self, point: Point) -> Bool {
+  claim result == @is_within_a_lap(point)
+
+  if @mouth == @tail { return point.x.abs() < @tail }
+  (x, y) = @from_tip(point)
+  x.abs() * in_trig_units(@flare().cos()) < y * in_trig_units(@flare().sin())
 }
 
 // An outline on the tube, along with where it comes around again a lap earlier and a lap later.

@@ -53,6 +53,14 @@ test "on any tube, a copy is at the same height and one lap away" (
   }
 }
 
+test "a spot is in reach if it's less than a lap from the middle" {
+  widest = Tube { tail: 40_000, mouth: 140_000, length: 50_000 }
+  on = each(quarter(), straight(), widest)
+  lap = each(-1.4, -1.001, -0.999, 0.0, 0.999, 1.001, 1.4)
+  point = on.frame(lap, each(0.0, 50_000.0)).origin.rounded()
+  expect on.has_in_reach(point) == (lap.abs() < 1.0)
+}
+
 test "the collar has no crack, even at the seam" {
   collar = each(quarter(), straight()).collar()
   for at in 1..collar.size {
