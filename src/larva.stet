@@ -33,8 +33,10 @@ pub type Larva {
   edge: Rim,
   pub readonly habits: Habits,
   // The larva works through the heap from here, and wraps around, so every grain gets its turn.
-  next: Int,
+  next: Size,
 }
+  // No grain sticks out past the mouth.
+  claim every stone in @case.stones { stays_below_mouth(@case.tube, stone.place.here) }
 
 fn Larva.new(on: Tube, take heap: List<Grain>, habits: Habits, smallest_grain: Int) -> Larva {
   Larva { case: Case(on), heap, edge: Rim(on, smallest_grain), habits, next: 0 }
@@ -42,18 +44,43 @@ fn Larva.new(on: Tube, take heap: List<Grain>, habits: Habits, smallest_grain: I
 
 // Returns the positions in the heap of the grains whose turn it is.
 fn Larva.handful(self) -> List<Int> {
+  claim result.size == min(@habits.handful, @heap.size)
+  claim every at, position in result {
+    0 <= position < @heap.size and every other in 0..at { result[other] != position }
+  }
+
   List.filled_by(min(@habits.handful, @heap.size), offset => (@next + offset) % @heap.size)
 }
 
-// Tries each grain of the handful at each angle, and keeps those that don't stick out of the mouth.
-fn Larva.try_handful(self, column: Int) -> List<Fit> {
-  handful = @handful()
+// Returns the notch at a column, with all that the handful could run into there.
+fn Larva.notch_at(self, column: Int) -> Notch {
   var widest = 0.0
-  for at in handful { widest = max(widest, Shape.of(@heap[at].outline).diameter()) }
+  for at in @handful() { widest = max(widest, Shape.of(@heap[at].outline).diameter()) }
 
-  target = Notch(@case, @edge.frame(column), widest)
+  Notch(@case, @edge.frame(column), widest)
+}
+
+// Tries each grain of the handful at each angle, and keeps those that don't stick out of the mouth.
+fn Larva.try_handful(self, target: Notch) -> List<Fit> {
+  // Each fit is a seat of its own grain, and has that seat's score.
+  claim every fit in result {
+    @handful().has(fit.heap_index)
+      and target.seats(@heap[fit.heap_index].outline, @habits.angles).has(fit.spot)
+      and stays_below_mouth(@case.tube, fit.spot)
+      and fit.slack == target.slack(fit.spot)
+  }
+
+  // No other seat is left out.
+  claim every at in @handful() {
+    every spot in target.seats(@heap[at].outline, @habits.angles) {
+      if stays_below_mouth(@case.tube, spot) {
+        any fit in result { fit.spot == spot }
+      }
+    }
+  }
+
   var fits = List<Fit>()
-  for heap_index in handful {
+  for heap_index in @handful() {
     for spot in target.seats(@heap[heap_index].outline, @habits.angles) {
       if stays_below_mouth(@case.tube, spot) {
         fits.push(Fit { heap_index, spot, slack: target.slack(spot) })
@@ -71,6 +98,7 @@ pub spec fn Larva.copies_of(self, one: Grain) -> Int {
 
 // Moves the grain that fits best from the heap to the case, or seals the notch if there's no fit.
 fn Larva.fill(edit self, column: Int, fits: [Fit]) {
+  proved require every fit in fits { stays_below_mouth(@case.tube, fit.spot) }
   claim every one: Grain { @copies_of(one) == (old self).copies_of(one) }
   claim if fits.is_empty() {
     @case.stones == old @case.stones
@@ -97,15 +125,47 @@ fn Larva.fill(edit self, column: Int, fits: [Fit]) {
   @edge.raise(best.spot)
 }
 
+// Takes one turn. Every grain that gets into the case comes through here.
+fn Larva.work(edit self, column: Int) {
+  proved require @edge.deepest_notch() == column
+
+  spec before = old self
+  spec target = before.notch_at(column)
+  spec count = before.case.stones.size
+
+  // What's cemented is one of the handful, seated in this notch.
+  claim @case.stones.size <= count + 1
+  claim if @case.stones.get(count) is some(added) {
+    any at in before.handful() {
+      added.grain == before.heap[at]
+        and target.seats(before.heap[at].outline, @habits.angles).has(added.place.here)
+    }
+  }
+
+  // If any of them has a seat below the mouth, then one is cemented, and no such seat is snugger.
+  claim every at in before.handful() {
+    every spot in target.seats(before.heap[at].outline, @habits.angles) {
+      if stays_below_mouth(@case.tube, spot) {
+        @case.stones.get(count) is some(added)
+          and target.slack(added.place.here) <= target.slack(spot)
+      }
+    }
+  }
+
+  @fill(column, @try_handful(@notch_at(column)))
+}
+
 // Works until the case reaches the mouth all around, or the heap is used up.
 pub fn build(on: Tube, heap: [Grain], habits: Habits, smallest_grain: Int) -> Larva {
   // No grain is lost, made up or used twice.
   claim every one: Grain { result.copies_of(one) == heap.count(loose => loose == one) }
   claim result.case.tube == on and result.habits == habits
+  claim result.heap.is_empty() or result.has_finished()
+  claim never uses Case.cement except [Larva.work]
 
   var builder = Larva(on, copy heap, habits, smallest_grain)
   while not builder.heap.is_empty() and builder.edge.deepest_notch() is some(column) {
-    builder.fill(column, builder.try_handful(column))
+    builder.work(column)
   }
 
   builder

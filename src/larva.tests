@@ -37,7 +37,7 @@ test "grains that are too large for the tube's length are all rejected" {
 
 test "each grain of the handful is tried at each angle, and the losers wait their turn" {
   var builder = Larva(cone(), gravel().heap_of(8, 5), Habits { handful: 3, angles: 2 }, 2000)
-  fits = builder.try_handful(0)
+  fits = builder.try_handful(builder.notch_at(0))
   expect fits.map(fit => fit.heap_index) == [0, 0, 1, 1, 2, 2]
   expect fits[0].spot != fits[1].spot
   builder.fill(0, fits)
