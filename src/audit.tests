@@ -159,6 +159,118 @@ pub fn Cone.fault_in(self, drawn: [Polygon]) -> Text? {
   none
 }
 
+// Returns a spot as it's seen from the starting rim at this lap, facing the mouth.
+fn Cone.seen_from(self, lap: F64, spot: Spot) -> Spot {
+  if @angle() == 0.0 { return Spot { x: spot.x - lap * @tail, y: spot.y } }
+  bearing = (@laps(spot) - lap) * @angle()
+  radius = distance(spot, @tip())
+  Spot { x: radius * bearing.sin(), y: radius * bearing.cos() + @tip().y }
+}
+
+// Returns the highest that the outline is at this x, or 0 if it isn't there.
+fn Polygon.top_at(self, x: F64) -> F64 {
+  var top = 0.0
+  for (from, to) in @edges() {
+    if (from.x < x) != (to.x < x) {
+      top = max(top, from.y + (to.y - from.y) * (x - from.x) / (to.x - from.x))
+    }
+  }
+
+  top
+}
+
+fn Polygon.center(self) -> Spot {
+  first = @corners[0]
+  var x = 0.0, y = 0.0, total = 0.0
+  for (from, to) in @edges() {
+    area = (from.x - first.x) * (to.y - first.y) - (from.y - first.y) * (to.x - first.x)
+    x += area * (first.x + from.x + to.x) / 3.0
+    y += area * (first.y + from.y + to.y) / 3.0
+    total += area
+  }
+
+  Spot { x: x / total, y: y / total }
+}
+
+// How high the grains reach on one line from tail to mouth. That's between `low` and `high`, since
+// a grain may be drawn only as a rounded copy, and the line may graze it.
+data Sounding { low: F64 = 0.0, high: F64 = 0.0, may_be_closed: Bool }
+
+// The rim, as it's measured from the drawn grains along evenly spaced lines.
+type Skyline { cone: Cone, largest_grain: F64, soundings: List<Sounding> }
+
+fn Skyline.at(self, line: Int) -> Sounding { @soundings[line.floor_mod(@soundings.size)] }
+
+fn Skyline.lap(self, line: Int) -> F64 { (F64(line) + 0.5) / F64(@soundings.size) - 0.5 }
+
+// Returns the lines that pass within this distance of a spot, and a few more.
+fn Skyline.lines_near(self, spot: Spot, reach: F64) -> List<Int> {
+  count = F64(@soundings.size)
+  middle = ((@cone.laps(spot) + 0.5) * count).to_int_clamped(-1_000_000, 1_000_000)
+  side = (1.1 * reach / @cone.tail * count).to_int_clamped(0, 1_000_000) + 2
+  List.filled_by(2 * side + 1, at => middle - side + at)
+}
+
+fn Skyline.add(edit self, grain: Polygon) {
+  for line in @lines_near(grain.center(), grain.diameter()) {
+    seen = Polygon { ..grain, corners: grain.corners.map(it => @cone.seen_from(@lap(line), it)) }
+    edit sounding = @soundings[line.floor_mod(@soundings.size)]
+    sounding.low = max(sounding.low, min(seen.top_at(-2.0), seen.top_at(2.0)) - 2.0)
+    sounding.high = max(sounding.high, max(seen.top_at(-2.0), seen.top_at(2.0)) + 10.0)
+  }
+
+  // A notch can only be closed where a grain that lands on this one might stick out of the mouth.
+  if grain.corners.any(it => @cone.height(it) + 1.2 * @largest_grain > @cone.length) {
+    for line in @lines_near(grain.center(), grain.diameter() + @largest_grain) {
+      @soundings[line.floor_mod(@soundings.size)].may_be_closed = true
+    }
+  }
+}
+
+// Returns how high the deepest notch is, among those that must still be open. A notch takes three
+// lines in a row.
+fn Skyline.deepest(self) -> F64 {
+  var deepest = F64.infinity()
+  for line, sounding in @soundings {
+    if sounding.may_be_closed or sounding.high >= deepest { continue }
+    deepest = min(deepest, max(sounding.high, max(@at(line - 1).high, @at(line + 1).high)))
+  }
+
+  deepest
+}
+
+fn Skyline.has_deepest_notch_under(self, grain: Polygon) -> Bool {
+  deepest = @deepest()
+  half_width = grain.diameter() / 2.0 + 25.0
+  @lines_near(grain.center(), half_width).any(line => {
+    center = @cone.seen_from(@lap(line), grain.center())
+    center.x.abs() <= half_width
+      and center.y >= @at(line).low - 2.0
+      and [line - 1, line, line + 1].all(it => @at(it).low <= deepest)
+  })
+}
+
+// Lays the drawn grains down again in order, and returns the first that didn't go over what was
+// then the deepest notch. If grains were left over, no notch may be left open. Sizes are in
+// micrometers.
+pub fn Cone.notch_fault_in(self, drawn: [Polygon], sizes: [Int], has_rejects: Bool) -> Text? {
+  smallest = F64(sizes.min() else panic("there's a size"))
+  largest_grain = F64(sizes.max() else panic("there's a size"))
+  lines = (6.0 * @mouth / smallest).ceil().to_int_clamped(1, 1_000_000)
+  bare = Sounding { may_be_closed: 1.2 * largest_grain > @length }
+  var skyline = Skyline { cone: self, largest_grain, soundings: List.filled(lines, bare) }
+  for at, grain in drawn {
+    if at > 0 and drawn[at - 1].number == grain.number { continue }
+    if not skyline.has_deepest_notch_under(grain) {
+      return "grain {grain.number} isn't in the deepest notch"
+    }
+
+    skyline.add(grain)
+  }
+
+  if has_rejects and skyline.deepest() < @length { "a notch was left open" } else { none }
+}
+
 fn block(number: Int, x: F64, y: F64) -> Polygon {
   corners = [(0.0, 0.0), (900.0, 0.0), (900.0, 900.0), (0.0, 900.0)]
   Polygon { number, corners: corners.map(((across, up)) => Spot { x: x + across, y: y + up }) }
@@ -181,4 +293,14 @@ test "the audit finds a dent, and a grain of the wrong size" {
   expect not grain.has_size(1260) and not grain.has_size(1600)
   grain.corners[2] = Spot { x: 400.0, y: 400.0 }
   expect not grain.is_convex()
+}
+
+test "the audit finds a notch that was passed over" {
+  tube = Cone { tail: 4000.0, mouth: 4000.0, length: 9000.0 }
+  row = List.filled_by(4, at => block(at, F64(1000 * at - 1500), 5.0))
+  upper = block(4, -1500.0, 910.0)
+  expect tube.notch_fault_in(row + [upper], [1300], has_rejects: false) is none
+  expect tube.notch_fault_in(row[..3] + [upper], [1300], has_rejects: false)
+    == "grain 4 isn't in the deepest notch"
+  expect tube.notch_fault_in(row, [1300], has_rejects: true) == "a notch was left open"
 }

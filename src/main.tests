@@ -137,6 +137,7 @@ fn audit_poster(tail: Int, mouth: Int, length: Int, sizes: [Int], grains: Int, m
   in_heap = audit.grains_in(svg, "heap")
   cone = audit.Cone { tail: F64(tail * 1000), mouth: F64(mouth * 1000), length: F64(length * 1000) }
   expect cone.fault_in(in_case) is none
+  expect cone.notch_fault_in(in_case, sizes, has_rejects: not in_heap.is_empty()) is none
   for at, reject in in_heap {
     expect not in_heap[..at].any(other => audit.overlap(reject, other))
   }
@@ -176,6 +177,7 @@ test "a full case keeps the rules" with scenarios {
     (40, 60, 30, [2000, 4000, 10_000]),
     (40, 40, 30, [2000, 4000, 10_000]),
     (40, 100, 30, [3000, 10_000]),
+    (30, 45, 22, [3000, 4000]),
     (4, 20, 8, [1000]),
     (4, 4, 1, [1000]),
     (9999, 10_000, 4000, [600_000, 2_499_000]),
