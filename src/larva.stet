@@ -37,6 +37,8 @@ pub type Larva {
 }
   // No grain sticks out past the mouth.
   claim every stone in @case.stones { stays_below_mouth(@case.tube, stone.place.here) }
+  // The record of the rim has every grain of the case, and no other.
+  claim @edge.follows(@case.tube, @case.stones.map(stone => stone.place.here))
 
 fn Larva.new(on: Tube, take heap: List<Grain>, habits: Habits, smallest_grain: Int) -> Larva {
   Larva { case: Case(on), heap, edge: Rim(on, smallest_grain), habits, next: 0 }
@@ -100,6 +102,7 @@ pub spec fn Larva.copies_of(self, one: Grain) -> Int {
 fn Larva.fill(edit self, column: Int, fits: [Fit]) {
   proved require every fit in fits { stays_below_mouth(@case.tube, fit.spot) }
   claim every one: Grain { @copies_of(one) == (old self).copies_of(one) }
+  claim before Rim.seal(_, _, _) { fits.is_empty() }
   claim if fits.is_empty() {
     @case.stones == old @case.stones
   } else {

@@ -6,12 +6,16 @@ import ./tube { Frame, Tube }
 
 const columns_per_grain = 6
 
-pub type Rim { tube: Tube, pub readonly heights: List<Int> }
+// The columns are spaced evenly around the tube, starting at the seam.
+data Columns { tube: Tube, count: Int }
+
+pub type Rim { columns: Columns, pub readonly heights: List<Int> }
+  claim @heights.size == @columns.count
 
 // Returns the starting rim, with enough columns to find a notch for the smallest grain.
 pub fn Rim.new(on: Tube, smallest_grain: Int) -> Rim {
   count = (on.mouth * columns_per_grain).ceil_div(smallest_grain)
-  Rim { tube: on, heights: List.filled(count, 0) }
+  Rim { columns: Columns { tube: on, count }, heights: List.filled(count, 0) }
 }
 
 // A column's level is the highest of it and its two neighbors, so that a crack too narrow for any
@@ -27,16 +31,17 @@ pub fn Rim.level(self, column: Int) -> Int {
 pub fn Rim.deepest_notch(self) -> Int? {
   claim match result {
     some(notch) => 0 <= notch < @heights.size
-      and @level(notch) < @tube.length
+      and @level(notch) < @columns.tube.length
       and every column in 0..@heights.size { @level(notch) <= @level(column) }
-    none => every column in 0..@heights.size { @level(column) >= @tube.length }
+    none => every column in 0..@heights.size { @level(column) >= @columns.tube.length }
   }
 
-  var deepest: Int? = none, lowest = @tube.length
+  var deepest: Int? = none, lowest = @columns.tube.length
   for column in 0..@heights.size {
     invariant match deepest {
-      some(notch) => 0 <= notch < column and @level(notch) == lowest and lowest < @tube.length
-      none => lowest == @tube.length
+      some(notch) =>
+        0 <= notch < column and @level(notch) == lowest and lowest < @columns.tube.length
+      none => lowest == @columns.tube.length
     }
 
     if @level(column) < lowest {
@@ -49,14 +54,14 @@ pub fn Rim.deepest_notch(self) -> Int? {
 }
 
 // A column outside the list is one of those in it, a lap earlier or later.
-fn Rim.lap_of(self, column: Int) -> F64 { (F64(column) + 0.5) / F64(@heights.size) - 0.5 }
+fn Columns.lap_of(self, column: Int) -> F64 { (F64(column) + 0.5) / F64(@count) - 0.5 }
 
-fn Rim.column_of(self, flat: Vector) -> F64 {
-  (@tube.lap_of(flat) + 0.5) * F64(@heights.size) - 0.5
-}
+fn Columns.column_of(self, flat: Vector) -> F64 { (@tube.lap_of(flat) + 0.5) * F64(@count) - 0.5 }
 
 // Returns the view from the top of a column.
-pub fn Rim.frame(self, column: Int) -> Frame { @tube.frame(@lap_of(column), F64(@heights[column])) }
+pub fn Rim.frame(self, column: Int) -> Frame {
+  @columns.tube.frame(@columns.lap_of(column), F64(@heights[column]))
+}
 
 // Returns where the shape's upper side crosses x = 0.
 fn top_at_zero(local: Shape) -> F64? {
@@ -68,8 +73,10 @@ fn top_at_zero(local: Shape) -> F64? {
   none
 }
 
-// Raises the rim to the top of a grain that has been cemented.
-pub fn Rim.raise(edit self, spot: Outline) {
+data Top { column: Int, height: Int }
+
+// Returns how high a grain reaches in each column that it crosses.
+fn Columns.tops(self, spot: Outline) -> List<Top> {
   flat = Shape.of(spot)
   var first = F64.infinity(), last = -F64.infinity()
   for corner in flat.corners {
@@ -77,18 +84,66 @@ pub fn Rim.raise(edit self, spot: Outline) {
     last = max(last, @column_of(corner))
   }
 
+  var tops = List<Top>()
   for column in whole(first.ceil())..=whole(last.floor()) {
     view = @tube.frame(@lap_of(column))
     top = top_at_zero(flat.mapped(corner => view.to_local(corner))) else continue
-    edit height = @heights[column.floor_mod(@heights.size)]
-    height = max(height, whole(top))
+    tops.push(Top { column: column.floor_mod(@count), height: whole(top) })
+  }
+
+  tops
+}
+
+// Each column is as high as the highest of these grains there, or 0 if it's bare, or else it's been
+// closed at the mouth.
+pub spec fn Rim.follows(self, on: Tube, spots: [Outline]) -> Bool {
+  mouth = on.length
+  @columns.tube == on
+    and (every spot in spots {
+      every top in @columns.tops(spot) {
+        @heights.get(top.column) is some(height) and height >= min(top.height, mouth)
+      }
+    })
+    and every column, height in @heights {
+      height == 0
+        or height == mouth
+        or any spot in spots { @columns.tops(spot).has(Top { column, height }) }
+    }
+}
+
+// Raises the rim to the top of a grain that has been cemented.
+pub fn Rim.raise(edit self, spot: Outline) {
+  spec reached = (old @columns).tops(spot)
+  claim @columns == old @columns
+  claim every top in reached {
+    @heights.get(top.column) is some(height) and height >= top.height
+  }
+
+  claim every column, height in @heights {
+    was = (old @heights)[column]
+    height == was or (height > was and reached.has(Top { column, height }))
+  }
+
+  tops = @columns.tops(spot)
+  for at, top in tops {
+    invariant @columns == old @columns
+    invariant every done in tops[..at] {
+      @heights.get(done.column) is some(height) and height >= done.height
+    }
+
+    invariant every column, height in @heights {
+      was = (old @heights)[column]
+      height == was or (height > was and tops.has(Top { column, height }))
+    }
+
+    @heights[top.column] = max(@heights[top.column], top.height)
   }
 }
 
 // Closes a notch for good, along with the rim for `reach` micrometers on either side.
 pub fn Rim.seal(edit self, column: Int, reach: Int = 0) {
-  side = reach * @heights.size / @tube.mouth
+  side = reach * @heights.size / @columns.tube.mouth
   for closed in column - side..=column + side {
-    @heights[closed.floor_mod(@heights.size)] = @tube.length
+    @heights[closed.floor_mod(@heights.size)] = @columns.tube.length
   }
 }
