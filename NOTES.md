@@ -14,6 +14,8 @@
 6. The same options and seed give the same picture.
 
 ## Other rules
+- The gap around a grain is measured straight out from the middle of each third of each edge, and weighted by the edge's length. A gap counts for at most 0.3 times the square root of the grain's area.
+- A grain is seated with its center as near the bottom of the notch as it can get, though not below it, nor more than half its width to either side.
 - A grain's longest measure is between 80% and 100% of its size.
 - The larva takes handfuls from the heap in order, and starts over when it gets to the end. With a very large `--grains`, some of the rejects were never picked up.
 - Small grains tend to win, so a case grows coarser toward its mouth, and the rejects are mostly large.

@@ -1,4 +1,5 @@
 import ./grain { Gravel, Mineral }
+import ./plain
 
 fn cone() -> Tube { Tube { tail: 30_000, mouth: 45_000, length: 20_000 } }
 
@@ -70,4 +71,30 @@ test "each grain goes over what was then the deepest notch" {
     expect center.x.abs() <= placed.diameter() / 2.0 + 20.0 and center.y >= -2.0
     edge.raise(stone.place.here)
   }
+}
+
+test "each fit is as deep as it can go, and its score is the average gap around it" {
+  on = each(cone(), Tube { tail: 30_000, mouth: 30_000, length: 20_000 })
+  mix = each(gravel(), Gravel { sizes: [1000, 1000, 7000], minerals: [:slate] })
+  var builder = Larva(on, mix.heap_of(40, 7), Habits { handful: 2, angles: 3 }, mix.smallest())
+  while not builder.heap.is_empty() and builder.edge.deepest_notch() is some(column) {
+    obstacles = plain.obstacles_in(builder.case)
+    for fit in builder.try_handful(builder.notch_at(column)) {
+      expect not plain.has_deeper_seat(fit.spot, builder.edge.frame(column), obstacles)
+      expect (F64(fit.slack) / 1e6 - plain.average_gap(fit.spot, obstacles)).abs() < 0.001
+    }
+
+    builder.work(column)
+  }
+}
+
+test "the larva sees all that a grain could feel from the far side of a notch" {
+  specks = Gravel { sizes: [1000], minerals: [:garnet] }.heap_of(60, 1)
+  var builder = build(cone(), specks, Habits { handful: 1, angles: 1 }, 1000)
+  builder.heap = Gravel { sizes: [7000], minerals: [:garnet] }.heap_of(1, 1)
+  loose = Shape.of(builder.heap[0].outline)
+  aside = Vector { x: each(-0.5, 0.5) * loose.diameter(), y: 0.0 }
+  bottom = builder.edge.frame(100)
+  spot = loose.mapped(corner => bottom.to_flat(corner.plus(aside))).rounded()
+  expect builder.notch_at(100).slack(spot) == Notch(builder.case, bottom, 1e9).slack(spot)
 }

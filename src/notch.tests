@@ -49,6 +49,16 @@ test "a grain slides aside to get past a wall" {
   expect seated.bounds.left == -196 and seated.bounds.bottom == 4
 }
 
+test "a grain on a slope comes to rest straight out from the bottom of the notch" {
+  side = each(-1, 1)
+  corners = [(0, 4), (4000, 4004), (0, 8004), (-4000, 4004)]
+  diamond = Outline(corners.map(((x, y)) => Point { x, y }))
+  var built = Case(straight())
+  built.cement(Grain { number: 0, mineral: :slate, outline: diamond }, diamond)
+  notch = Notch(built, straight().frame(F64(side) * 0.05, 6004.0), 3000.0)
+  expect notch.push_in(block(0, 0, 1000, 500), 0.0) == block(side * 2756, 6760, 1000, 500)
+}
+
 test "any grain that's pushed in can be cemented there" (seed: Int, turns: [u8; 12], lap: i8) {
   cone = Tube { tail: 40_000, mouth: each(40_000, 70_000, 140_000), length: 50_000 }
   gravel = Gravel { sizes: [1000, 4000, 10_000], minerals: Mineral.all }
