@@ -19,7 +19,7 @@
 - A grain's longest measure is between 80% and 100% of its size.
 - The larva takes handfuls from the heap in order, and starts over when it gets to the end. With a very large `--grains`, some of the rejects were never picked up.
 - Small grains tend to win, so a case grows coarser toward its mouth, and the rejects are mostly large.
-- No grain sticks out past the mouth. A fit that would is left out, and if the whole handful would, that notch is closed for good.
+- No grain sticks out past the mouth. A fit that would is left out, and if the whole handful would, that notch is closed for good, along with the rim for an eighth of the narrowest grain's width to either side.
 - A crack that's narrower than about half the smallest size isn't a notch.
 - If two fits score the same, the one that was tried first wins.
 - If the heap runs out, the unfinished case is still drawn, the summary says so, and the exit code is 0.

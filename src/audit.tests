@@ -64,6 +64,10 @@ pub fn Polygon.has_size(self, size: Int) -> Bool {
   0.8 * F64(size) - 3.0 <= @diameter() <= F64(size) + 3.0
 }
 
+pub fn Polygon.area(self) -> F64 {
+  @edges().sum(((from, to)) => (from.x * to.y - to.x * from.y) / 2.0)
+}
+
 pub fn Polygon.is_convex(self) -> Bool {
   @edges().all(((from, to)) => @corners.count(it => is_left_of(it, from, to)) == @corners.size - 2)
 }

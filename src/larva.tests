@@ -1,4 +1,5 @@
 import ./grain { Gravel, Mineral }
+import ./outline { Point }
 import ./plain
 
 fn cone() -> Tube { Tube { tail: 30_000, mouth: 45_000, length: 20_000 } }
@@ -97,4 +98,49 @@ test "the larva sees all that a grain could feel from the far side of a notch" {
   bottom = builder.edge.frame(100)
   spot = loose.mapped(corner => bottom.to_flat(corner.plus(aside))).rounded()
   expect builder.notch_at(100).slack(spot) == Notch(builder.case, bottom, 1e9).slack(spot)
+}
+
+test "of two fits that score the same, the one that was tried first wins" {
+  spot = gravel().heap_of(1, 1)[0].outline
+  slacks = [9, 4, 7, 4]
+  fits = List.filled_by(4, heap_index => Fit { heap_index, spot, slack: slacks[heap_index] })
+  expect snuggest(fits)?.heap_index == 1
+}
+
+test "handfuls go through the heap in order, and start over at its end" (seed: Int) {
+  handful = each(1, 3, 5)
+  var builder = Larva(cone(), gravel().heap_of(9, seed), Habits { handful, angles: 1 }, 2000)
+  var queue = List.filled_by(9, number => number)
+  while not queue.is_empty() and builder.edge.deepest_notch() is some(column) {
+    tried = copy queue.first_items(handful)
+    expect builder.handful().map(at => builder.heap[at].number) == tried
+    builder.work(column)
+    queue =
+      (queue[tried.size..] + tried).filter(number => builder.heap.any(it => it.number == number))
+  }
+}
+
+test "a grain may reach the mouth, but not pass it" {
+  // This tube's tip is 40 mm below the origin, so its mouth goes through (±36, 8) and (0, 20) mm.
+  (x, y) = each((0, 20_000), (36_000, 8000), (-36_000, 8000))
+  top = each(-1, 1)
+  spot = Outline([Point { x: 0, y: 0 }, Point { x: 10, y: 0 }, Point { x, y: y + top }])
+  expect stays_below_mouth(cone(), spot) == (top < 0)
+}
+
+test "a notch that nothing fits is closed for an eighth of the narrowest grain to either side" {
+  heap = [16_000, 8000].map(width => {
+    corners = [
+      Point { x: -width / 2, y: -900 },
+      Point { x: width / 2, y: -900 },
+      Point { x: 0, y: 1800 },
+    ]
+    Grain { number: width, mineral: :slate, outline: Outline(corners) }
+  })
+
+  // The columns are 0.5 mm wide.
+  var builder = Larva(Tube { tail: 80_000, mouth: 80_000, length: 300 }, heap, usual(), 3000)
+  builder.work(0)
+  expect builder.heap == heap
+  expect builder.edge.heights == [300, 300, 300] + List.filled(155, 0) + [300, 300]
 }

@@ -95,6 +95,23 @@ test "the key, the captions and the summary count the grains that are drawn" wit
   })
 }
 
+test "the usual heap has a tenth more area than the tube, and the summary says how much is covered"
+    with scenarios {
+  with_tool(() => {
+    made = run_command("{small} --seed 5")
+    var in_case = audit.grains_in(made.stdout, "case")
+    in_case.dedup_by(it => it.number)
+    drawn = (in_case + audit.grains_in(made.stdout, "heap")).sorted_by(it => it.number)
+    tube_area = 35_000.0 * 12_000.0
+    expect drawn[..drawn.size - 1].sum(it => it.area()) < 1.1 * tube_area
+    expect drawn.sum(it => it.area()) >= 1.1 * tube_area
+
+    covered = (100.0 * in_case.sum(it => it.area()) / tube_area).floor()
+    expect made.stderr.contains(" {covered}% of the tube covered")
+    expect run_command("{small} --seed 5 --grains {drawn.size}") == made
+  })
+}
+
 // Returns the first 12 grains of a case, in order, on a straight tube whose mouth they can't reach.
 fn first_cemented(habits: Str) -> List<audit.Polygon> {
   svg = run_command("--tail 40 --mouth 40 --length 90 --sizes 6 --grains 40 {habits}").stdout

@@ -1,4 +1,5 @@
 import ./grain { Gravel, Mineral }
+import ./outline { Outline, Point }
 
 test "the rejects make a mound that's wider than it's tall, and clear of the ground's ends" {
   gravel = Gravel { sizes: [2000, 5000, 9000], minerals: Mineral.all }
@@ -15,4 +16,12 @@ test "the rejects make a mound that's wider than it's tall, and clear of the gro
 test "any number of rejects can be tipped out" (seed: Int, count: u8) {
   gravel = Gravel { sizes: [1000, 30_000], minerals: Mineral.all }
   expect tip(gravel.heap_of(count % 20, seed), 1000, 30_000).stones.size == count % 20
+}
+
+test "a reject settles on its side" {
+  corners = [(-500, -3000), (500, -3000), (500, 3000), (-500, 3000)]
+  tilted = Shape.of(Outline(corners.map(((x, y)) => Point { x, y })))
+    .mapped(corner => corner.turned(shape.Vector.toward(30.0.to_radians())))
+  mound = tip([Grain { number: 0, mineral: :slate, outline: tilted.rounded() }], 6000, 6000)
+  expect mound.stones[0].place.here.bounds.top < 1010
 }

@@ -63,6 +63,7 @@ test "a spot is in reach if it's less than a lap from the middle" {
 
 test "the collar has no crack, even at the seam" {
   collar = each(quarter(), straight()).collar()
+  expect collar.size == 48
   for at in 1..collar.size {
     expect not outline.are_apart(collar[at - 1].here, collar[at].here)
   }
