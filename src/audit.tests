@@ -4,6 +4,13 @@
 data Spot { x: F64, y: F64 }
 pub data Polygon { number: Int, corners: List<Spot> }
 
+fn spots_in(points: Str) -> List<Spot> {
+  points.words().map(pair => {
+    [x, y] = pair.split(',').filter_map(it => it.to_float()) else panic("a corner is garbled")
+    Spot { x, y }
+  })
+}
+
 // Returns the grains that are drawn from the group with this id up to the next id, in order.
 pub fn grains_in(svg: Str, id: Str) -> List<Polygon> {
   group = svg.cut_text("<g id='{id}'").1 else panic("the poster has no {id}")
@@ -11,10 +18,7 @@ pub fn grains_in(svg: Str, id: Str) -> List<Polygon> {
     [number, _, points, ..] = element.split('\'').list() else panic("a polygon has no points")
     Polygon {
       number: number.to_int() else panic("a grain has no number"),
-      corners: points.words().map(pair => {
-        [x, y] = pair.split(',').filter_map(it => it.to_float()) else panic("a corner is garbled")
-        Spot { x, y }
-      }),
+      corners: spots_in(points),
     }
   })
 }
@@ -273,6 +277,53 @@ pub fn Cone.notch_fault_in(self, drawn: [Polygon], sizes: [Int], has_rejects: Bo
   }
 
   if has_rejects and skyline.deepest() < @length { "a notch was left open" } else { none }
+}
+
+// Returns what's between the first `start` and the next `end`.
+fn between(svg: Str, start: Str, end: Str) -> Str {
+  (svg.cut_text(start).1 else panic("the poster has no {start}")).cut_text(end).0
+}
+
+fn numbers_in(words: Str) -> List<F64> {
+  words.words().map(word => word.to_float() else panic("{word} isn't a number"))
+}
+
+// This takes the arguments of a `translate`, and panics if a scale or a turn follows them.
+fn moved_by(arguments: Str, spots: [Spot]) -> List<Spot> {
+  [x, y] = numbers_in(arguments.trim_suffix(")")) else panic("a group isn't just moved")
+  spots.map(spot => Spot { x: spot.x + x, y: spot.y + y })
+}
+
+// The cut runs along the collar's lower edge and back along the mouth, one whole lap each way.
+fn Cone.is_cut_out_by(self, border: [Spot]) -> Bool {
+  half = border.size / 2
+  ends = [border[0], border[half - 1], border[half], border[border.size - 1]]
+  border[..half].all(spot => (@height(spot) + 1600.0).abs() < 1.0)
+    and border[half..].all(spot => (@height(spot) - @length).abs() < 1.0)
+    and every at, lap in [-0.5, 0.5, 0.5, -0.5] { @seen_from(lap, ends[at]).x.abs() < 1.0 }
+}
+
+// Returns the first thing that's wrong with where the case and the heap are on the page.
+pub fn Cone.layout_fault_in(self, svg: Str) -> Text? {
+  [left, top, width, height] = numbers_in(between(svg, "viewBox='", "'")) else return "no view"
+  paper = numbers_in("{between(svg, "width='", "mm")} {between(svg, "height='", "mm")}")
+  if paper != [width / 1000.0, height / 1000.0] { return "it isn't life size" }
+
+  border = spots_in(between(svg, "<clipPath id='unrolled'><path d='M", "z"))
+  if not svg.contains("<g id='case' clip-path='url(#unrolled)'") or not @is_cut_out_by(border) {
+    return "the case isn't cut to one lap of the tube"
+  }
+
+  if between(svg, "<g transform='", "'") != "scale(1 -1)" { return "the mouth isn't at the top" }
+  fan = moved_by(between(svg, "<g transform='translate(", "'"), border)
+  rejects = grains_in(svg, "heap").flat_map(it => it.corners)
+  heap = moved_by(between(svg, "<g id='heap' transform='translate(", "'"), rejects)
+  if not (fan + heap).all(it => left < it.x < left + width and top < -it.y < top + height) {
+    return "something is off the page"
+  }
+
+  fan_right = fan.map(it => it.x).max_by(x => x) else panic("the case has a border")
+  if heap.all(it => it.x > fan_right) { none } else { "the heap isn't beside the case" }
 }
 
 fn block(number: Int, x: F64, y: F64) -> Polygon {

@@ -72,6 +72,13 @@ test "the poster has the heap and a key to its minerals, and the wrap has just t
   })
 }
 
+test "the wrap has the same grains as the poster, in the same places" with scenarios {
+  with_tool(() => {
+    on_mug = audit.grains_in(run_command("{small} --wrap").stdout, "case")
+    expect on_mug.size > 20 and on_mug == audit.grains_in(run_command(small).stdout, "case")
+  })
+}
+
 test "the key, the captions and the summary count the grains that are drawn" with scenarios {
   // The second tube is too short for any grain, so its key has only rejects.
   tube = each("--tail 30 --mouth 40 --length 12", "--tail 30 --mouth 30 --length 1")
@@ -159,6 +166,9 @@ fn audit_poster(tail: Int, mouth: Int, length: Int, sizes: [Int], grains: Int, m
     expect not in_heap[..at].any(other => audit.overlap(reject, other))
   }
 
+  // The rejects rest on flat ground or on each other.
+  expect audit.Cone { tail: 1e9, mouth: 1e9, length: 1e9 }.fault_in(in_heap) is none
+  expect cone.layout_fault_in(svg) is none
   for drawn in in_case + in_heap {
     expect drawn.is_convex() and sizes.any(size => drawn.has_size(size))
   }

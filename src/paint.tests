@@ -16,3 +16,18 @@ test "a grain's facets and markings stay on the grain" (seed: Int, mineral: Mine
     expect not outline.are_apart(drawn.outline, Outline([spot, spot, spot]))
   }
 }
+
+test "each mineral has its own color, and its kind of markings" {
+  loose = Gravel { sizes: [8000], minerals: [:slate] }.heap_of(1, 1)[0]
+  up = Vector { x: 0.0, y: 1.0 }
+  pictures = Mineral.all.map(mineral => {
+    stone(Grain { ..loose, mineral }, Shape.of(loose.outline), up).xml()
+  })
+
+  fills = pictures.map(picture => "{(picture.cut_text("fill='").1 else "").first_bytes(7)}")
+  expect Set.of(fills).size == Mineral.all.size
+
+  // Veins take one path of strokes, flecks two and layers four. A glint takes none.
+  strokes_of = [(Mineral.quartz, 1), (:granite, 2), (:sandstone, 4), (:garnet, 0)]
+  for (mineral, count) in strokes_of { expect pictures[Int(mineral)].count(" stroke=") == count }
+}
