@@ -1,7 +1,7 @@
 # Notes
 
 ## Open questions
-- The spec doesn't say what "snuggest" measures. Here it's the average gap around a grain, as README.md describes.
+- The spec doesn't say what "snuggest" measures. Here it's the average gap around a grain, as described below.
 - It doesn't say whether a rejected grain is gone for good. Here it goes back on the heap and may be tried again, so the heap of rejects is whatever is left at the end.
 - It asks for a widening tube, but most mugs are straight, so a mouth as wide as the tail is allowed too.
 
@@ -20,7 +20,8 @@
 - The larva takes handfuls from the heap in order, and starts over when it gets to the end. With a very large `--grains`, some of the rejects were never picked up.
 - Small grains tend to win, so a case grows coarser toward its mouth, and the rejects are mostly large.
 - No grain sticks out past the mouth. A fit that would is left out, and if the whole handful would, that notch is closed for good, along with the rim for an eighth of the narrowest grain's width to either side.
-- A crack that's narrower than about half the smallest size isn't a notch.
+- The rim is measured along evenly spaced lines, six to the smallest size at the mouth. A notch is as high as the highest of three in a row, so a crack that's narrower than about half the smallest size isn't one.
+- The angles are spread evenly around a whole turn.
 - If two fits score the same, the one that was tried first wins.
 - If the heap runs out, the unfinished case is still drawn, the summary says so, and the exit code is 0.
 - The starting rim is a silk collar of 48 straight pieces, 1.6 mm deep. It's drawn below the tail, so a wrap is that much taller than `--length`.

@@ -36,22 +36,44 @@ gap around the grain, in proportion to its size. The usual poster has about 1,00
 bad option, and 1 if the picture can't be saved.
 
 ## How sure it is
-**Checked each time a grain is cemented,** in exact arithmetic:
-- It doesn't overlap the starting rim, another grain, or a grain's copy across the seam.
-- It's within 0.025 mm of the starting rim or an earlier grain.
+**Checked as the program runs,** in exact arithmetic. Each grain that's made:
+- is convex, and its longest measure is from 80% to 100% of one of the chosen sizes.
 
-It's proved that no grain gets into the case without meeting both. If the search ever proposed a
-place that didn't, the program would stop with a panic. That it doesn't is only tested, and so is
-working out where the copies across the seam lie.
+Each grain that's cemented, in the case or in the mound of rejects:
+- has the outline that it had in the heap, turned and moved but not flipped. No distance between
+  two corners changes by more than 0.003 mm. Its copies across the seam match it as closely.
+- doesn't overlap the starting rim, an earlier grain, or their copies across the seam.
+- is within 0.025 mm of one of those.
+- has its corners less than a lap from the middle of the picture.
 
-**Proved:**
-- Each grain of the first heap ends up in the case or among the rejects, exactly once, and the mound
-  holds just the rejects.
-- Of the fits found in a notch, the one that's cemented has the best score. Finding the fits and
-  scoring them is only tested.
-- The search for a notch returns the lowest one in the record of the rim. Keeping that record, and
-  putting the grain in that notch, is only tested.
+It's proved that no grain gets by without meeting these. If one ever failed, the program would stop
+with a panic. That none does is only tested.
 
-**Only tested:** that grains are convex, have the chosen sizes and minerals, and keep their shape
-when they're placed; that a seed repeats its picture; and all the drawing. The tests read finished
-posters back, and check them for overlapping, floating and missing grains with geometry of their own.
+**Proved,** for any run that ends with a picture:
+- The larva gets the tube, handful, angles, sizes and minerals that the options hold, and every grain
+  has one of those minerals. Reading the options from the command line is only tested.
+- Each grain of the first heap ends up in the case or among the rejects, exactly once, and a mound
+  holds just the grains that it's given.
+- A grain's copies across the seam lie one lap to either side. On a straight tube that's exact, and
+  no two grains overlap however often the pattern is repeated. On a cone, each corner is turned about
+  the fan's tip and rounded to 0.001 mm, trusting the library's sine and cosine. That a cone needs
+  just one copy on each side is only tested.
+- The larva always works at the lowest notch in its record of the rim, until there's no notch or no
+  grain left. Each height in that record is that of the highest grain there, unless it's been closed.
+  Measuring a grain's top, and how much of the rim is closed with a notch, is only tested.
+- Each grain of the handful is tried in as many seats as there are angles. Of the seats that don't
+  stick out of the mouth, the one that's cemented has the best score, and is a seat of that same
+  grain. A notch is closed only if there's no such seat. Spreading the angles, finding a seat,
+  working out its score and measuring its height are only tested.
+
+The compiler also checks that building and drawing use no clock, chance or input, so nothing but the
+options goes into a picture.
+
+**Only tested:** what's named above, the order of handfuls, ties, the summary, and all the drawing.
+- Finished posters are read back and audited with geometry of the tests' own. That looks for grains
+  that overlap, float, are missing, dented or the wrong size, and for a layout that isn't life size
+  or runs off the page.
+- The audit also lays the drawn grains down again in order, and checks that each went over the
+  deepest notch. It excuses notches beside a grain that's near the mouth, which may have been closed.
+- Scores are compared with a slow, plain version, and seats with a coarse search for a deeper one.
+- The key's counts are compared with the grains that are drawn.
