@@ -94,3 +94,15 @@ pub fn Gravel.heap_covering(self, area: Int, seed: Int) -> List<Grain> {
 
   heap
 }
+
+// Grains that are numbered in order are all different.
+pub proof fn numbered_grains_differ(heap: [Grain], one: Grain) {
+  require every at, made in heap { made.number == at }
+  claim heap.count(loose => loose == one) <= 1
+
+  if heap.last() is some(last) {
+    rest = heap[..heap.size - 1]
+    numbered_grains_differ(rest, one)
+    prove if last == one { rest.count(loose => loose == one) == 0 }
+  }
+}

@@ -33,6 +33,11 @@ fn build(chosen: Options) -> Larva uses nothing {
     none => gravel.heap_covering(on.area() * heap_percent / 100, chosen.seed)
   }
 
+  // The prover doesn't reliably find this count by itself.
+  prove every one: Grain { heap.count(loose => loose == one) <= 1 } by {
+    grain.numbered_grains_differ(heap, one)
+  }
+
   larva.build(on, heap, chosen.to_habits(), gravel.smallest())
 }
 
