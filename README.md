@@ -50,14 +50,14 @@ It's proved that no grain gets by without meeting these. If one ever failed, the
 with a panic. That none does is only tested.
 
 **Proved,** for any run that ends with a picture:
-- The larva gets the tube, handful, angles, sizes and minerals that the options hold, and every grain
-  has one of those minerals. Reading the options from the command line is only tested.
+- The larva gets the tube, handful, angles, sizes and minerals that the options hold, and every
+  grain has one of those minerals. Reading the options from the command line is only tested.
 - Each grain of the first heap ends up in the case or among the rejects, exactly once, and a mound
   holds just the grains that it's given.
 - A grain's copies across the seam lie one lap to either side. On a straight tube that's exact, and
-  no two grains overlap however often the pattern is repeated. On a cone, each corner is turned about
-  the fan's tip and rounded to 0.001 mm, trusting the library's sine and cosine. That a cone needs
-  just one copy on each side is only tested.
+  no two grains overlap however often the pattern is repeated. On a cone, each corner is turned
+  about the fan's tip and rounded to 0.001 mm, trusting the library's sine and cosine. That a cone
+  needs just one copy on each side is only tested.
 - The larva always works at the lowest notch in its record of the rim, until there's no notch or no
   grain left. Each height in that record is that of the highest grain there, unless it's been closed.
   Measuring a grain's top, and how much of the rim is closed with a notch, is only tested.

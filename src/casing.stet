@@ -119,14 +119,11 @@ pub proof fn repeats_never_overlap(built: Case, at: Int, before: Int, laps: Int,
 
   spot = built.stones[at].place.here
   other = built.stones[before].place
-  prove is_clear_of(spot, other) and built.tube.wraps(other)
-  prove every corner in spot.corners { corner.x.abs() < built.tube.tail }
-  prove every corner in other.here.corners { corner.x.abs() < built.tube.tail }
+
+  // From two laps on, a vertical line parts them. Any nearer repeat is one that the case holds.
   if laps >= 2 {
-    prove laps * built.tube.tail >= 2 * built.tube.tail
     prove outline.comes_before(spot.corners, repeat.corners, 1, 0)
   } else if laps <= -2 {
-    prove laps * built.tube.tail <= -2 * built.tube.tail
     prove outline.comes_before(spot.corners, repeat.corners, -1, 0)
   } else if laps == 1 {
     prove repeat.corners == other.later.corners

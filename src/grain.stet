@@ -100,9 +100,5 @@ pub proof fn numbered_grains_differ(heap: [Grain], one: Grain) {
   require every at, made in heap { made.number == at }
   claim heap.count(loose => loose == one) <= 1
 
-  if heap.last() is some(last) {
-    rest = heap[..heap.size - 1]
-    numbered_grains_differ(rest, one)
-    prove if last == one { rest.count(loose => loose == one) == 0 }
-  }
+  if not heap.is_empty() { numbered_grains_differ(heap[..heap.size - 1], one) }
 }

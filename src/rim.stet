@@ -124,20 +124,7 @@ pub fn Rim.raise(edit self, spot: Outline) {
     height == was or (height > was and reached.has(Top { column, height }))
   }
 
-  tops = @columns.tops(spot)
-  for at, top in tops {
-    invariant @columns == old @columns
-    invariant every done in tops[..at] {
-      @heights.get(done.column) is some(height) and height >= done.height
-    }
-
-    invariant every column, height in @heights {
-      was = (old @heights)[column]
-      height == was or (height > was and tops.has(Top { column, height }))
-    }
-
-    @heights[top.column] = max(@heights[top.column], top.height)
-  }
+  for top in @columns.tops(spot) { @heights[top.column] = max(@heights[top.column], top.height) }
 }
 
 // Closes a notch for good, along with the rim for `reach` micrometers on either side.
