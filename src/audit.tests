@@ -1,7 +1,7 @@
 // Reads a finished poster back, and checks the spec's rules on what's drawn. This is slow and plain
 // on purpose, and calls none of the program's code.
 
-data Spot { x: F64, y: F64 }
+pub data Spot { x: F64, y: F64 }
 pub data Polygon { number: Int, corners: List<Spot> }
 
 fn spots_in(points: Str) -> List<Spot> {
@@ -293,6 +293,37 @@ fn moved_by(arguments: Str, spots: [Spot]) -> List<Spot> {
   [x, y] = numbers_in(arguments.trim_suffix(")")) else panic("a group isn't just moved")
   spots.map(spot => Spot { x: spot.x + x, y: spot.y + y })
 }
+
+// A line of lettering starts at `at` on the page, or has its middle there. `size` is its height.
+pub data Line { words: Text, at: Spot, size: F64, is_centered: Bool }
+
+// Returns each line of lettering, in order, moved by the groups that it's in.
+pub fn lines_in(svg: Str) -> List<Line> {
+  group = svg.cut_text("<g id='lettering'").1 else panic("the poster has no lettering")
+  var origins: List<Spot> = [Spot { x: 0.0, y: 0.0 }], lines = List<Line>()
+  for tag in group.split('<') {
+    origin = copy (origins.last() else break)
+    if tag.starts_with("g>") { origins.push(origin) }
+    if tag.starts_with("g ") {
+      origins.append(moved_by(between(tag, "translate(", "'"), [origin]))
+    }
+
+    if tag.starts_with("/g>") { _ = origins.pop() }
+    if tag.starts_with("text ") {
+      scale = numbers_in(between(tag, "scale(", ")"))[0]
+      lines.push(Line {
+        words: "{between(tag, ">", "<")}",
+        at: moved_by(between(tag, "translate(", ")"), [origin])[0],
+        size: scale * numbers_in(between(group, "font-size='", "'"))[0],
+        is_centered: tag.contains("text-anchor='middle'"),
+      })
+    }
+  }
+
+  lines
+}
+
+pub fn left_edge_of(svg: Str) -> F64 { numbers_in(between(svg, "viewBox='", "'"))[0] }
 
 // The cut runs along the collar's lower edge and back along the mouth, one whole lap each way.
 fn Cone.is_cut_out_by(self, border: [Spot]) -> Bool {

@@ -102,6 +102,19 @@ test "the key, the captions and the summary count the grains that are drawn" wit
   })
 }
 
+test "a slender case's caption starts on the page" with scenarios {
+  with_tool(() => {
+    svg = run_command(
+      "--tail 20 --mouth 30 --length 260 --sizes 3,5 --grains 100 --angles 2"
+    ).stdout
+    caption = audit.lines_in(svg).filter(line => line.words.starts_with("The case"))[0]
+
+    // In Times New Roman, these words are 12 times as wide as their size.
+    expect caption.words == "The case, unrolled: 100 grains" and caption.is_centered
+    expect caption.at.x - 6.0 * caption.size > audit.left_edge_of(svg)
+  })
+}
+
 test "the usual heap has a tenth more area than the tube, and the summary says how much is covered"
     with scenarios {
   with_tool(() => {
