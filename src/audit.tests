@@ -323,6 +323,24 @@ pub fn lines_in(svg: Str) -> List<Line> {
   lines
 }
 
+// The widths of the characters from ' ' to 'z', in hundredths of their size. They're those of
+// DejaVu Serif, which is a usual stand-in for the poster's fonts, and wider than Times New Roman.
+const character_widths: List<Int> = [
+  32, 41, 46, 84, 64, 96, 90, 28, 40, 40, 50, 84, 32, 34, 32, 34, 64, 64, 64, 64, 64, 64, 64, 64,
+  64, 64, 34, 34, 84, 84, 84, 54, 100, 73, 74, 77, 81, 73, 70, 80, 88, 40, 41, 75, 67, 103, 88, 82,
+  68, 82, 76, 69, 67, 85, 73, 103, 72, 67, 70, 40, 34, 40, 84, 50, 50, 60, 65, 57, 65, 60, 38, 65,
+  65, 32, 32, 61, 32, 95, 65, 61, 65, 65, 48, 52, 41, 65, 57, 86, 57, 57, 53,
+]
+
+// Returns the box that a line's letters take up.
+fn Line.box(self) -> Polygon {
+  width = @size * F64(@words.bytes.sum(it => character_widths[Int(it - ' ')])) / 100.0
+  left = if @is_centered { @at.x - width / 2.0 } else { @at.x }
+  (bottom, top) = (@at.y - 0.25 * @size, @at.y + 0.8 * @size)
+  corners = [(left, bottom), (left + width, bottom), (left + width, top), (left, top)]
+  Polygon { number: 0, corners: corners.map(((x, y)) => Spot { x, y }) }
+}
+
 pub fn left_edge_of(svg: Str) -> F64 { numbers_in(between(svg, "viewBox='", "'"))[0] }
 
 // The cut runs along the collar's lower edge and back along the mouth, one whole lap each way.
@@ -334,7 +352,7 @@ fn Cone.is_cut_out_by(self, border: [Spot]) -> Bool {
     and every at, lap in [-0.5, 0.5, 0.5, -0.5] { @seen_from(lap, ends[at]).x.abs() < 1.0 }
 }
 
-// Returns the first thing that's wrong with where the case and the heap are on the page.
+// Returns the first thing that's wrong with where the case, the heap and the lettering are.
 pub fn Cone.layout_fault_in(self, svg: Str) -> Text? {
   [left, top, width, height] = numbers_in(between(svg, "viewBox='", "'")) else return "no view"
   paper = numbers_in("{between(svg, "width='", "mm")} {between(svg, "height='", "mm")}")
@@ -349,8 +367,17 @@ pub fn Cone.layout_fault_in(self, svg: Str) -> Text? {
   fan = moved_by(between(svg, "<g transform='translate(", "'"), border)
   rejects = grains_in(svg, "heap").flat_map(it => it.corners)
   heap = moved_by(between(svg, "<g id='heap' transform='translate(", "'"), rejects)
-  if not (fan + heap).all(it => left < it.x < left + width and top < -it.y < top + height) {
+  lines = lines_in(svg)
+  drawn = fan + heap + lines.flat_map(line => line.box().corners)
+  if not drawn.all(it => left < it.x < left + width and top < -it.y < top + height) {
     return "something is off the page"
+  }
+
+  for at, line in lines {
+    box = line.box()
+    if (fan + heap).any(it => box.has(it)) or lines[..at].any(it => overlap(box, it.box())) {
+      return "something runs into the words {line.words}"
+    }
   }
 
   fan_right = fan.map(it => it.x).max_by(x => x) else panic("the case has a border")

@@ -225,3 +225,22 @@ test "a full case keeps the rules" with scenarios {
 
   with_tool(() => audit_poster(tail, mouth, length, sizes, 200, "--handful 3 --angles 4"))
 }
+
+test "the lettering fits the page, whichever drawing is largest and however long the seed"
+    with scenarios {
+  (tail, mouth, length, grains) =
+    each((4, 4, 400, 0), (20, 30, 260, 30), (400, 400, 4, 30), (4, 4, 1, 600))
+
+  seed = each(1, Int.min_value())
+  with_tool(() => {
+    tube = "--tail {tail} --mouth {mouth} --length {length}"
+    svg = run_command("{tube} --sizes 1 --grains {grains} --angles 1 --seed={seed}").stdout
+    cone = audit.Cone {
+      tail: F64(tail * 1000),
+      mouth: F64(mouth * 1000),
+      length: F64(length * 1000),
+    }
+
+    expect cone.layout_fault_in(svg) is none
+  })
+}
