@@ -19,11 +19,17 @@ const key_row_height = 6
 
 const up = Vector { x: 0.0, y: 1.0 }
 
-// The text starts at (x, y), or has its middle there. `size` is its height.
-fn lettering(words: Str, x: Int, y: Int, size: Int, is_centered: Bool = false) -> Html {
+// A line of lettering. `size` is its height.
+data Line { words: Text, size: Int }
+
+// The viewer chooses the font, so this allows for a wide one.
+fn Line.width(self) -> Int { @words.size * @size * 55 / 100 }
+
+// The line starts at (x, y), or has its middle there.
+fn Line.draw(self, x: Int, y: Int, is_centered: Bool = false) -> Html {
   anchor = if is_centered { "middle" } else { "start" }
-  scale = "{F64(size) / 100.0}"
-  "<text transform='translate({x} {y}) scale({scale} -{scale})' text-anchor='{anchor}'>{words}</text>\n"
+  scale = "{F64(@size) / 100.0}"
+  "<text transform='translate({x} {y}) scale({scale} -{scale})' text-anchor='{anchor}'>{@words}</text>\n"
 }
 
 // A line of the key, with one of the mineral's grains as a sample.
@@ -39,17 +45,8 @@ fn key_entries(cemented: [Stone], rejected: [Stone]) -> List<KeyEntry> {
 }
 
 // Draws the title and the key, below and to the right of the origin.
-fn heading(entries: [KeyEntry], seed: Int, unit: Int) -> Html {
-  var parts: List<Html> = [
-    lettering("Caddisfly Gravel Work", 0, -5 * unit, 6 * unit),
-    lettering(
-      "One grain at a time: turned, tried, and bound with silk. No. {seed}",
-      0,
-      -9 * unit,
-      2 * unit,
-    ),
-  ]
-
+fn heading(title: Line, subtitle: Line, entries: [KeyEntry], unit: Int) -> Html {
+  var parts: List<Html> = [title.draw(0, -5 * unit), subtitle.draw(0, -9 * unit)]
   for at, entry in entries {
     x = at % key_columns * heading_width * unit / key_columns
     y = -(heading_height + at / key_columns * key_row_height + 2) * unit
@@ -57,12 +54,16 @@ fn heading(entries: [KeyEntry], seed: Int, unit: Int) -> Html {
     scale = 4.2 * F64(unit) / body.diameter()
     center = Vector { x: F64(x + 2 * unit), y: F64(y) }
     parts.push(paint.stone(entry.sample, body.mapped(it => it.times(scale).plus(center)), up))
-    parts.push(lettering(entry.sample.mineral.name, x + 5 * unit, y, 2 * unit))
+    parts.push(Line { words: entry.sample.mineral.name, size: 2 * unit }.draw(x + 5 * unit, y))
     tally = "{entry.cemented} of {entry.cemented + entry.rejected} used"
-    parts.push(lettering(tally, x + 5 * unit, y - 2 * unit, 5 * unit / 4))
+    parts.push(Line { words: tally, size: 5 * unit / 4 }.draw(x + 5 * unit, y - 2 * unit))
   }
 
   "{parts}"
+}
+
+fn caption(name: Str, drawn: Case, noun: Str, unit: Int) -> Line {
+  Line { words: "{name}: {drawn.stones.size.with_noun(noun, "{noun}s")}", size: 5 * unit / 2 }
 }
 
 // Returns the part of the ground that the mound takes up.
@@ -83,33 +84,41 @@ pub fn draw(built: Case, mound: Case, seed: Int) -> Text {
   entries = key_entries(built.stones, mound.stones)
   unit = max(max(fan.width(), fan.height()), heap.width()) / 100
 
-  // Both drawings stand on y = 0, and the case begins at x = 0.
-  column_left = fan.width() + margin * unit
+  title = Line { words: "Caddisfly Gravel Work", size: 6 * unit }
+  motto = "One grain at a time: turned, tried, and bound with silk."
+  subtitle = Line { words: "{motto} No. {seed}", size: 2 * unit }
+  case_caption = caption("The case, unrolled", built, "grain", unit)
+  heap_caption = caption("The heap", mound, "reject", unit)
+
+  // Both drawings stand on y = 0, and the case's column begins at x = 0.
+  case_width = max(fan.width(), case_caption.width())
+  column_left = case_width + margin * unit
   column_width = max(heap.width(), heading_width * unit)
   heap_middle = column_left + column_width / 2
+  heading_left = heap_middle - heading_width * unit / 2
+  heading_right = heading_left + max(title.width(), subtitle.width())
   key_height = entries.size.ceil_div(key_columns) * key_row_height
   top = max(fan.height(), heap.height() + (heading_height + key_height + 2) * unit)
   view = Bounds {
     left: -margin * unit,
-    right: column_left + column_width + margin * unit,
+    right: max(column_left + column_width + margin * unit, heading_right),
     bottom: -(caption_height + margin - 2) * unit,
     top: top + margin * unit,
   }
 
   rejects = mound.stones.map(stone => paint.stone(stone.grain, Shape.of(stone.place.here), up))
   caption_y = -caption_height * unit
-  case_caption = "The case, unrolled: {built.stones.size.with_noun("grain", "grains")}"
-  heap_caption = "The heap: {mound.stones.size.with_noun("reject", "rejects")}"
+  fan_x = (case_width - fan.width()) / 2 - fan.left
   sheet.document(view, """
     <rect x='{view.left}' y='{view.bottom}' width='{view.width()}' height='{view.height()}' fill='#12292d'/>
-    <g transform='translate({-fan.left} {(top - fan.height()) / 2 - fan.bottom})'>{wrap.draw(built)}</g>
+    <g transform='translate({fan_x} {(top - fan.height()) / 2 - fan.bottom})'>{wrap.draw(built)}</g>
     <path d='M{column_left},{-unit / 8}h{column_width}' stroke='#5d7f7c' stroke-width='{unit / 4}'/>
     <g id='heap' transform='translate({heap_middle} 0)'>
     {rejects}</g>
     <g id='lettering' font-family='Georgia, Times New Roman, serif' font-size='100' fill='#f1e6c8'>
-    <g transform='translate({heap_middle - heading_width * unit / 2} {top})'>{heading(entries, seed, unit)}</g>
-    {lettering(case_caption, fan.width() / 2, caption_y, 5 * unit / 2, is_centered: true)}
-    {lettering(heap_caption, heap_middle, caption_y, 5 * unit / 2, is_centered: true)}
+    <g transform='translate({heading_left} {top})'>{heading(title, subtitle, entries, unit)}</g>
+    {case_caption.draw(case_width / 2, caption_y, is_centered: true)}
+    {heap_caption.draw(heap_middle, caption_y, is_centered: true)}
     </g>
     """)
 }
