@@ -1,5 +1,7 @@
 import ./grain { Grain, Gravel, Mineral }
 import ./outline { Point }
+import ./plain
+import ./rim { Rim }
 import ./tube { Tube }
 
 fn straight() -> Tube { Tube { tail: 40_000, mouth: 40_000, length: 50_000 } }
@@ -71,6 +73,27 @@ test "any grain that's pushed in can be cemented there" (seed: Int, turns: [u8; 
   expect built.stones.size == turns.size
 }
 
+test "a grain is seated at the nearest place that's free" (seed: Int, turns: [u8; 24]) {
+  set_time_limit(120s)
+  cone = Tube { tail: 20_000, mouth: each(20_000, 70_000), length: 50_000 }
+  gravel = Gravel { sizes: [1000, 1000, 2000, 5000], minerals: Mineral.all }
+  var built = Case(cone), edge = Rim(cone, 1000)
+  for at, loose in gravel.heap_of(turns.size, seed) {
+    // Each grain goes beside the seam, so they pile up there and make notches of every kind.
+    bottom = edge.frame((Int(turns[at]) % 31 - 15).floor_mod(edge.heights.size))
+    notch = Notch(built, bottom, Shape.of(loose.outline).diameter())
+    fraction = F64(turns[at]) / 256.0
+    turned = Shape.of(loose.outline).mapped(corner => corner.turned(Vector.toward(tau * fraction)))
+    obstacles =
+      plain.obstacles_in(built).map(it => Shape.of(it).mapped(flat => bottom.to_local(flat)))
+    expect (notch.seat(turned).length() - plain.distance_to_seat(turned, obstacles)).abs() < 0.5
+
+    spot = notch.push_in(loose.outline, fraction)
+    built.cement(loose, spot)
+    edge.raise(spot)
+  }
+}
+
 test "slack is the share of a grain's sides that's open" {
   notch = slot(0.0)
   expect notch.slack(block(0, 20_000, 1000, 1000)) == 1_000_000
@@ -79,4 +102,18 @@ test "slack is the share of a grain's sides that's open" {
   filling = notch.slack(block(0, 1500, 1496, 1496))
   expect 250_000 < filling < 255_000
   expect filling < notch.slack(block(0, 1500, 1200, 1496))
+}
+
+test "a grain at the very side of a notch feels a speck at the end of its reach" {
+  side = each(-1, 1)
+  speck = block(side * 7250, 354, 50, 350)
+  var built = Case(straight())
+  built.cement(Grain { number: 0, mineral: :slate, outline: speck }, speck)
+
+  // Its center is half its width to the side, and a gap counts for up to 1,273 micrometers.
+  seated = block(side * 3000, 1504, 3000, 1500)
+  notch = Notch(built, straight().frame(0.0), Shape.of(seated).diameter())
+  gap = plain.average_gap(seated, plain.obstacles_in(built))
+  expect gap < plain.average_gap(seated, plain.obstacles_in(Case(straight()))) - 0.002
+  expect (F64(notch.slack(seated)) / 1e6 - gap).abs() < 1e-5
 }
