@@ -12,3 +12,6 @@ grep -E ' [1-9][0-9]* rejected, (8[5-9]|9[0-9])% of the tube covered$' summary
 # Specks among boulders, on the widest tube. This once took minutes.
 timeout 60 "$PROGRAM" --tail 10000 --mouth 10000 --length 400 --sizes 1,2500 --grains 30 \
   --handful 3 --angles 6 > boulders.svg
+
+# Pebbles that are tried on a deep bed of sand, on the usual tube.
+timeout 90 "$PROGRAM" --sizes 1,13 --grains 6000 > sand.svg
