@@ -13,6 +13,10 @@ import ./tube { Frame }
 // grid can't make it overlap. That leaves it well within touching distance.
 const clearance = 4.0
 
+// A point is inside an edge if its depth times the edge's length is more than this, in square
+// micrometers. That's more than a float's error, and far less than the clearance.
+const tolerance = 1.0
+
 // A convex shape with its bounding box, which rules most things out quickly.
 type Zone { shape: Shape, low: Vector, high: Vector }
 
@@ -24,6 +28,11 @@ fn Zone.new(take around: Shape) -> Zone {
   }
 
   Zone { shape: around, low, high }
+}
+
+// Its bounding box meets the box between these corners.
+fn Zone.is_near(self, low: Vector, high: Vector) -> Bool {
+  @low.x <= high.x and low.x <= @high.x and @low.y <= high.y and low.y <= @high.y
 }
 
 // The stretch of a line from `start + step * from` to `start + step * to`.
@@ -39,10 +48,7 @@ fn Zone.crossing(self, start: Vector, step: Vector) -> Span? {
   var from = -F64.infinity(), to = F64.infinity()
   for at, corner in @shape.corners {
     edge = @shape.edge(at)
-
-    // This is in square micrometers. Taking 1 away is more than a float's error, and far less than
-    // the clearance.
-    depth = edge.cross(start.minus(corner)) - 1.0
+    depth = edge.cross(start.minus(corner)) - tolerance
     rate = edge.cross(step)
     if depth <= 0.0 and depth + rate <= 0.0 { return none }
     if rate > 0.0 { from = max(from, -depth / rate) }
@@ -99,6 +105,16 @@ pub fn Notch.new(built: Case, view: Frame, widest: F64) -> Notch {
   Notch { view, neighbors }
 }
 
+// Returns the neighbors that may reach into the box between these corners.
+fn Notch.neighbors_near(self, low: Vector, high: Vector) -> List<read Zone> {
+  var near = List<read Zone>()
+  for neighbor in @neighbors {
+    if neighbor.is_near(low, high) { near.push(neighbor) }
+  }
+
+  near
+}
+
 // Returns the part of a line where a grain's center may go, which is above the bottom of the notch
 // and at most `half_width` to either side.
 fn within_window(start: Vector, step: Vector, half_width: F64) -> Span? {
@@ -149,7 +165,45 @@ fn nearest_free_point(zones: [Zone], half_width: F64) -> Vector {
   nearest else panic("a grain that's lowered straight into a notch lands on something")
 }
 
+// The sum of two shapes has the edges of both. This returns how far a point is inside those that
+// come from a, if that's more than `least`.
+fn depth_in_sum(point: Vector, a: Shape, b: Shape, least: F64) -> F64? {
+  var depth = F64.infinity()
+  for at, corner in a.corners {
+    edge = a.edge(at)
+    var most = -F64.infinity()
+    for other in b.corners {
+      most = max(most, edge.cross(point.minus(corner.plus(other))))
+    }
+
+    depth = min(depth, (most - tolerance) / edge.length())
+    if depth <= least { return none }
+  }
+
+  depth
+}
+
+// Returns which neighbor a grain sinks deepest into when its center is at this point, or none if it
+// hits none. `flipped` is the grain turned upside down.
+fn worst_hit(neighbors: [read Zone], flipped: Zone, center: Vector) -> Int? {
+  low = center.minus(flipped.high)
+  high = center.minus(flipped.low)
+  var worst: Int? = none, deepest = 0.0
+  for at, neighbor in neighbors {
+    if not neighbor.is_near(low, high) { continue }
+    in_grain = depth_in_sum(center, flipped.shape, neighbor.shape, deepest) else continue
+    in_neighbor = depth_in_sum(center, neighbor.shape, flipped.shape, deepest) else continue
+    worst = at
+    deepest = min(in_grain, in_neighbor)
+  }
+
+  worst
+}
+
 // Returns where the center of a grain comes to rest. The grain is centered on the origin.
+//
+// A pebble may be over hundreds of specks, and only a few of them hold it up. So this seats it
+// among just the neighbors that it has hit so far, until it hits no other.
 fn Notch.seat(self, turned: Shape) -> Vector {
   var inner_radius = F64.infinity()
   for at, corner in turned.corners {
@@ -158,16 +212,19 @@ fn Notch.seat(self, turned: Shape) -> Vector {
 
   flipped = Zone(turned.mapped(corner => corner.times(-1.0 - clearance / inner_radius)))
   half_width = (flipped.high.x - flipped.low.x) / 2.0
-  var zones = List<Zone>()
-  for neighbor in @neighbors {
-    low = neighbor.low.plus(flipped.low)
-    high = neighbor.high.plus(flipped.high)
-    if low.x <= half_width and high.x >= -half_width and high.y >= 0.0 {
-      zones.push(Zone { shape: minkowski_sum(neighbor.shape, flipped.shape), low, high })
-    }
+  var others = @neighbors_near(
+    Vector { x: -half_width, y: 0.0 }.minus(flipped.high),
+    Vector { x: half_width, y: F64.infinity() }.minus(flipped.low),
+  )
+
+  // The bottom of a notch is on a grain or the collar, so there's always a first hit.
+  var zones = List<Zone>(), center = Vector { x: 0.0, y: 0.0 }
+  while worst_hit(others, flipped, center) is some(at) {
+    zones.push(Zone(minkowski_sum(others.swap_remove(at).shape, flipped.shape)))
+    center = nearest_free_point(zones, half_width)
   }
 
-  nearest_free_point(zones, half_width)
+  center
 }
 
 // Returns the outline of a grain that's turned by this fraction of a full turn, and then pushed as
@@ -193,17 +250,19 @@ const feelers_per_edge = 3
 // measured straight out from its edges. A grain in open water scores a million, and one that's
 // walled in on every side scores 0.
 pub fn Notch.slack(self, seated: Outline) -> Int {
-  local = Shape.of(seated).mapped(corner => @view.to_local(corner))
+  body = Zone(Shape.of(seated).mapped(corner => @view.to_local(corner)))
   reach = feeler_length(F64(seated.area()).sqrt())
+  border = Vector { x: reach, y: reach }
+  in_reach = @neighbors_near(body.low.minus(border), body.high.plus(border))
   var open = 0.0, perimeter = 0.0
-  for at, corner in local.corners {
-    edge = local.edge(at)
+  for at, corner in body.shape.corners {
+    edge = body.shape.edge(at)
     length = edge.length()
     feeler = Vector { x: edge.y, y: -edge.x }.times(reach / length)
     for index in 0..feelers_per_edge {
       start = corner.plus(edge.times((F64(index) + 0.5) / F64(feelers_per_edge)))
       var gap = 1.0
-      for neighbor in @neighbors {
+      for neighbor in in_reach {
         if neighbor.crossing(start, feeler) is some(span) { gap = min(gap, span.from) }
       }
 
