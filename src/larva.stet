@@ -165,6 +165,7 @@ pub fn build(on: Tube, heap: [Grain], habits: Habits, smallest_grain: Int) -> La
   claim result.case.tube == on and result.habits == habits
   claim result.heap.is_empty() or result.has_finished()
   claim never uses Case.cement except [Larva.work]
+  claim never uses Rim.seal except [Larva.work]
 
   var builder = Larva(on, copy heap, habits, smallest_grain)
   while not builder.heap.is_empty() and builder.edge.deepest_notch() is some(column) {
