@@ -4,6 +4,8 @@
 - The spec doesn't say what "snuggest" measures. Here it's the average gap around a grain, as described below.
 - It doesn't say whether a rejected grain is gone for good. Here it goes back on the heap and may be tried again, so the heap of rejects is whatever is left at the end.
 - It asks for a widening tube, but most mugs are straight, so a mouth as wide as the tail is allowed too.
+- It doesn't say when the larva gives up on a notch. Here one handful that's too large closes it for good, even if the heap has grains that would fit. So `--tail 250 --mouth 250 --length 25 --sizes 4,40 --grains 3000 --handful 1` covers 59% of the tube, where the usual handful covers 82%. Should it try the rest of the heap first?
+- It sets no limit on the work, so there's none on the number of grains or on `--angles`. A tube that's 2 m each way takes over 6 minutes with the usual sizes, and a million angles take 250 MB for each grain of the handful. Should such a job be refused, or made faster?
 
 ## Rules that must always hold
 1. No two grains overlap, even across the seam where the pattern wraps around.

@@ -31,9 +31,11 @@ Build it with `stet build`, which writes tmp/main.
 | `--handful`, `--angles` | 8, 24 | How many grains to try in each notch, and at how many angles |
 
 Repeat a size or a mineral to get more of it. The snuggest fit is the one with the least average
-gap around the grain, in proportion to its size. The usual poster has about 1,000 grains and takes
-4 seconds, and one with 11,000 takes 40. A summary goes to standard error. The exit code is 2 for a
-bad option, and 1 if the picture can't be saved.
+gap around the grain, in proportion to its size. A summary goes to standard error. The exit code is
+2 for a bad option, 1 if the picture can't be saved, and 102 if memory runs out.
+
+The usual poster has about 1,000 grains and takes under 2 seconds. One with 12,000 takes 15, and one
+with 67,000 takes 2 minutes. Beyond that, the time grows with the square of the number of grains.
 
 ## How sure it is
 **Checked as the program runs,** in exact arithmetic. Each grain that's made:
@@ -47,7 +49,7 @@ Each grain that's cemented, in the case or in the mound of rejects:
 - has its corners less than a lap from the middle of the picture.
 
 It's proved that no grain gets by without meeting these. If one ever failed, the program would stop
-with a panic. That none does is only tested.
+with a panic. That none does is only tested, and so is the starting rim's own shape and place.
 
 **Proved,** for any run that ends with a picture:
 - The larva gets the tube, handful, angles, sizes and minerals that the options hold, and every
@@ -60,7 +62,8 @@ with a panic. That none does is only tested.
   needs just one copy on each side is only tested.
 - The larva always works at the lowest notch in its record of the rim, until there's no notch or no
   grain left. Each height in that record is that of the highest grain there, unless it's been closed.
-  Measuring a grain's top, and how much of the rim is closed with a notch, is only tested.
+  Measuring a grain's top and a notch's depth, and how much of the rim is closed with a notch, are
+  only tested.
 - Each grain of the handful is tried in as many seats as there are angles. Of the seats that don't
   stick out of the mouth, the one that's cemented has the best score, and is a seat of that same
   grain. A notch is closed only if there's no such seat. Spreading the angles, finding a seat,
@@ -72,8 +75,10 @@ options goes into a picture.
 **Only tested:** what's named above, the order of handfuls, ties, the summary, and all the drawing.
 - Finished posters are read back and audited with geometry of the tests' own. That looks for grains
   that overlap, float, are missing, dented or the wrong size, and for a layout that isn't life size
-  or runs off the page.
+  or runs off the page. The lettering is measured in one wide font, DejaVu Serif.
 - The audit also lays the drawn grains down again in order, and checks that each went over the
   deepest notch. It excuses notches beside a grain that's near the mouth, which may have been closed.
-- Scores are compared with a slow, plain version, and seats with a coarse search for a deeper one.
+- Scores are compared with a slow, plain version, and seats with a list of every place where the
+  grain could rest.
 - The key's counts are compared with the grains that are drawn.
+- A dozen mixes of sand and pebbles are timed.
