@@ -19,21 +19,25 @@ pub table Mineral | fewest_corners: Int | most_corners: Int | slimness: Int {
   pyrite          | 5                   | 6                 | 85
 }
 
-// The outline has its center of mass at the origin.
-pub data Grain { number: Int, mineral: Mineral, outline: Outline }
+// The symbol of the only mix, when there's no design.
+pub const plain_mix: Char = '.'
 
-// What a heap is made of. The sizes are in micrometers. An entry that's repeated is drawn that much
+// The outline has its center of mass at the origin. `mix` is the symbol of its gravel.
+pub data Grain { number: Int, mineral: Mineral, outline: Outline, mix: Char = plain_mix }
+
+// What a mix is made of. The sizes are in micrometers. An entry that's repeated is drawn that much
 // more often.
-pub data Gravel { sizes: List<Int>, minerals: List<Mineral> }
+pub data Gravel { sizes: List<Int>, minerals: List<Mineral>, symbol: Char = plain_mix }
   where sizes.size > 0, minerals.size > 0
 
 pub fn Gravel.smallest(self) -> Int { @sizes.min() else panic("gravel has a size") }
 
 pub fn Gravel.largest(self) -> Int { @sizes.max() else panic("gravel has a size") }
 
-// The grain is convex, and has one of these sizes and one of these minerals.
+// The grain is convex, belongs to this mix, and has one of its sizes and one of its minerals.
 pub spec fn Gravel.allows(self, made: Grain) -> Bool {
   form.is_convex(made.outline)
+    and made.mix == @symbol
     and @minerals.has(made.mineral)
     and any size in @sizes { form.has_size(made.outline, size) }
 }
@@ -71,7 +75,7 @@ fn Gravel.grain(self, seed: Int, number: Int) -> Grain {
   made = rough.mapped(it => it.minus(center).times(scale)).rounded()
   if not form.has_no_dent(made) { panic("a new grain isn't convex") }
   if not form.fits_size(made, size) { panic("a new grain is the wrong size") }
-  Grain { number, mineral, outline: made }
+  Grain { number, mineral, outline: made, mix: @symbol }
 }
 
 pub fn Gravel.heap_of(self, count: Size, seed: Int) -> List<Grain> {

@@ -12,7 +12,12 @@ type Count = Int where 1 <= it
 // Up to ten meters, a float's error is far below the micrometer grid.
 type Millimeters = Int where 1 <= it <= 10_000
 
-type Sizes { micrometers: List<Int> } where micrometers.size > 0
+pub type Sizes { pub readonly micrometers: List<Int> } where micrometers.size > 0
+
+// A grain then can't meet anything that's more than one lap away.
+pub fn Sizes.suit(self, tail_mm: Int) -> Bool {
+  @micrometers.all(size => size <= tail_mm * micrometers_per_mm / 4)
+}
 
 pub Sizes is Shown {
   fn text(self) -> Text { @micrometers.map(size => sheet.millimeters(size)).join(",") }
@@ -33,7 +38,7 @@ pub Sizes is FromText {
   }
 }
 
-type Minerals { kinds: List<Mineral> } where kinds.size > 0
+pub type Minerals { pub readonly kinds: List<Mineral> } where kinds.size > 0
 
 pub Minerals is Shown {
   fn text(self) -> Text { @kinds.map(kind => "{kind.name}").join(",") }
@@ -74,9 +79,7 @@ pub data Options {
   where tail <= mouth, "--mouth can't be less than --tail",
     mouth - tail <= tube.widest_flare * length,
     "--mouth can't exceed --tail by more than twice --length",
-    // A grain then can't meet anything that's more than one lap away.
-    sizes.micrometers.all(size => size <= tail * micrometers_per_mm / 4),
-    "--sizes can't be more than a quarter of --tail"
+    sizes.suit(tail), "--sizes can't be more than a quarter of --tail"
 
 pub Options is cli.Cli {
   out as "-o --out FILE", sizes as "--sizes LIST", minerals as "--minerals LIST"
