@@ -32,6 +32,9 @@ pub fn Chart.of_rows(rows: [List<Char>]) -> Chart {
   }
 }
 
+// Returns the chart of a case that's all one mix.
+pub fn Chart.filled(mix: Char) -> Chart { Chart { columns: [[mix]] } }
+
 pub fn Chart.row_count(self) -> Int { @columns[0].size }
 
 pub fn Chart.has(self, mix: Char) -> Bool { @columns.any(cells => cells.has(mix)) }

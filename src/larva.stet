@@ -1,6 +1,7 @@
 // Builds a case as a larva does, one grain at a time.
 import ./casing { Case }
-import ./grain { Grain }
+import ./chart { Chart, Share, Stretch }
+import ./grain { Grain, plain_mix }
 import ./notch { Notch }
 import ./outline { Outline }
 import ./rim { Rim }
@@ -27,64 +28,100 @@ fn stays_below_mouth(on: Tube, spot: Outline) -> Bool {
   spot.corners.all(corner => on.height_of(Vector.of(corner)) <= F64(on.length))
 }
 
+pub const plain_chart = Chart.filled(plain_mix)
+
 pub type Larva {
   pub readonly case: Case,
   pub readonly heap: List<Grain>,
   edge: Rim,
   pub readonly habits: Habits,
-  // The larva works through the heap from here, and wraps around, so every grain gets its turn.
-  next: Size,
+  pub readonly chart: Chart,
+  // The larva works through each mix from this place in the heap, and wraps around, so every grain
+  // gets its turn. A mix that it hasn't tried yet starts at 0.
+  next: Map<Char, Size> = Map(),
+  // The larva has stopped, since it needed a handful of this mix and there was none.
+  pub readonly empty_mix: Char? = none,
 }
   // No grain sticks out past the mouth.
   claim every stone in @case.stones { stays_below_mouth(@case.tube, stone.place.here) }
   // The record of the rim has every grain of the case, and no other.
   claim @edge.follows(@case.tube, @case.stones.map(stone => stone.place.here))
 
-fn Larva.new(on: Tube, take heap: List<Grain>, habits: Habits, smallest_grain: Int) -> Larva {
-  Larva { case: Case(on), heap, edge: Rim(on, smallest_grain), habits, next: 0 }
+fn Larva.new(
+  on: Tube,
+  take heap: List<Grain>,
+  habits: Habits,
+  smallest_grain: Int,
+  chart: Chart = plain_chart,
+) -> Larva {
+  Larva { case: Case(on), heap, edge: Rim(on, smallest_grain), habits, chart }
 }
 
-// Returns the positions in the heap of the grains whose turn it is.
-fn Larva.handful(self) -> List<Int> {
-  claim result.size == min(@habits.handful, @heap.size)
+// Returns the positions in the heap of the grains of a mix whose turn it is.
+fn Larva.handful(self, mix: Char) -> List<Int> {
+  claim result.size == min(@habits.handful, @heap.count(loose => loose.mix == mix))
   claim every at, position in result {
-    0 <= position < @heap.size and every other in 0..at { result[other] != position }
+    0 <= position < @heap.size
+      and @heap[position].mix == mix
+      and every other in 0..at { result[other] != position }
   }
 
-  List.filled_by(min(@habits.handful, @heap.size), offset => (@next + offset) % @heap.size)
+  start = @next.get(mix) else 0
+  var picked = List<Int>()
+  for offset in 0..@heap.size {
+    position = (start + offset) % @heap.size
+    if @heap[position].mix == mix { picked.push(position) }
+    if picked.size == @habits.handful { break }
+  }
+
+  picked
 }
 
-// Returns the notch at a column, with all that the handful could run into there.
-fn Larva.notch_at(self, column: Int) -> Notch {
+// Returns the notch at a column, with all that the mix's handful could run into there.
+fn Larva.notch_at(self, column: Int, mix: Char) -> Notch {
   var widest = 0.0
-  for at in @handful() { widest = max(widest, Shape.of(@heap[at].outline).diameter()) }
+  for at in @handful(mix) { widest = max(widest, Shape.of(@heap[at].outline).diameter()) }
 
   Notch(@case, @edge.frame(column), widest)
 }
 
-// Tries each grain of the handful at each angle, and keeps those that don't stick out of the mouth.
-fn Larva.try_handful(self, target: Notch) -> List<Fit> {
+// Returns the stretches up a column, from this height to the mouth.
+fn Larva.stretches(self, column: Int, height: Int) -> List<Stretch> {
+  @chart.stretches(@edge.way_around(column), Share { part: height, whole: @case.tube.length })
+}
+
+// A center that's exactly at a stretch's top can be measured this many micrometers too high.
+const float_error = 1e-6
+
+// The seat doesn't stick out of the mouth, and its center is no higher than the stretch's top.
+fn has_room(on: Tube, chart: Chart, stretch: Stretch, spot: Outline) -> Bool {
+  top = F64(stretch.to * on.length) / F64(chart.row_count())
+  stays_below_mouth(on, spot) and on.height_of(Shape.of(spot).center()) <= top + float_error
+}
+
+// Tries each grain of the stretch's handful at each angle, and keeps those that there's room for.
+fn Larva.try_handful(self, target: Notch, stretch: Stretch) -> List<Fit> {
   // Each fit is a seat of its own grain, and has that seat's score.
   claim every fit in result {
-    @handful().has(fit.heap_index)
+    @handful(stretch.mix).has(fit.heap_index)
       and target.seats(@heap[fit.heap_index].outline, @habits.angles).has(fit.spot)
-      and stays_below_mouth(@case.tube, fit.spot)
+      and has_room(@case.tube, @chart, stretch, fit.spot)
       and fit.slack == target.slack(fit.spot)
   }
 
   // No other seat is left out.
-  claim every at in @handful() {
+  claim every at in @handful(stretch.mix) {
     every spot in target.seats(@heap[at].outline, @habits.angles) {
-      if stays_below_mouth(@case.tube, spot) {
+      if has_room(@case.tube, @chart, stretch, spot) {
         any fit in result { fit.spot == spot }
       }
     }
   }
 
   var fits = List<Fit>()
-  for heap_index in @handful() {
+  for heap_index in @handful(stretch.mix) {
     for spot in target.seats(@heap[heap_index].outline, @habits.angles) {
-      if stays_below_mouth(@case.tube, spot) {
+      if has_room(@case.tube, @chart, stretch, spot) {
         fits.push(Fit { heap_index, spot, slack: target.slack(spot) })
       }
     }
@@ -98,11 +135,12 @@ pub spec fn Larva.copies_of(self, one: Grain) -> Int {
   @case.stones.count(stone => stone.grain == one) + @heap.count(loose => loose == one)
 }
 
-// Moves the grain that fits best from the heap to the case, or seals the notch if there's no fit.
-fn Larva.fill(edit self, column: Int, fits: [Fit]) {
+// Ends the turn of a mix's handful, and moves the grain that fits best from the heap to the case.
+// Returns false if there's no fit.
+fn Larva.fill(edit self, mix: Char, fits: [Fit]) -> Bool {
   proved require every fit in fits { stays_below_mouth(@case.tube, fit.spot) }
   claim every one: Grain { @copies_of(one) == (old self).copies_of(one) }
-  claim before Rim.seal(_, _, _) { fits.is_empty() }
+  claim result == not fits.is_empty()
   claim if fits.is_empty() {
     @case.stones == old @case.stones
   } else {
@@ -113,67 +151,124 @@ fn Larva.fill(edit self, column: Int, fits: [Fit]) {
     }
   }
 
-  tried = @handful()
-  @next = (@next + tried.size) % @heap.size
-  best = snuggest(fits) else {
-    // These grains would do no better a step to the side, and a large one has many such steps.
-    narrowest = tried.map(at => @heap[at].outline.bounds.width()).min() else panic("none was tried")
-    @edge.seal(column, reach: narrowest / 8)
-    return
+  @next[mix] = 1 + (@handful(mix).last() else panic("none was tried"))
+  best = snuggest(fits) else return false
+  chosen = @heap.remove(best.heap_index)
+  for _, edit place in @next {
+    if best.heap_index < place { place -= 1 }
   }
 
-  chosen = @heap.remove(best.heap_index)
-  if best.heap_index < @next { @next -= 1 }
   @case.cement(chosen, best.spot) catch refusal { panic("a seated grain {refusal}") }
   @edge.raise(best.spot)
+  true
 }
 
-// Takes one turn. Every grain that gets into the case comes through here.
-fn Larva.work(edit self, column: Int) {
+// Tries a handful for one stretch, and returns whether a grain was cemented. Every grain that gets
+// into the case comes through here.
+fn Larva.try_stretch(edit self, column: Int, stretch: Stretch) -> Bool {
   proved require @edge.deepest_notch() == column
 
   spec before = old self
-  spec target = before.notch_at(column)
+  spec target = before.notch_at(column, stretch.mix)
   spec count = before.case.stones.size
 
-  // What's cemented is one of the handful, seated in this notch.
-  claim @case.stones.size <= count + 1
+  // What's cemented is one of the handful, seated in this notch, and there's room for it.
+  claim @case.stones.size == if result { count + 1 } else { count }
   claim if @case.stones.get(count) is some(added) {
-    any at in before.handful() {
-      added.grain == before.heap[at]
-        and target.seats(before.heap[at].outline, @habits.angles).has(added.place.here)
-    }
+    added.grain.mix == stretch.mix
+      and has_room(@case.tube, @chart, stretch, added.place.here)
+      and any at in before.handful(stretch.mix) {
+        added.grain == before.heap[at]
+          and target.seats(before.heap[at].outline, @habits.angles).has(added.place.here)
+      }
   }
 
-  // If any of them has a seat below the mouth, then one is cemented, and no such seat is snugger.
-  claim every at in before.handful() {
+  // If any of them has a seat with room, then one is cemented, and no such seat is snugger.
+  claim every at in before.handful(stretch.mix) {
     every spot in target.seats(before.heap[at].outline, @habits.angles) {
-      if stays_below_mouth(@case.tube, spot) {
+      if has_room(@case.tube, @chart, stretch, spot) {
         @case.stones.get(count) is some(added)
           and target.slack(added.place.here) <= target.slack(spot)
       }
     }
   }
 
-  @fill(column, @try_handful(@notch_at(column)))
+  @fill(stretch.mix, @try_handful(@notch_at(column, stretch.mix), stretch))
 }
 
-// Works until the case reaches the mouth all around, or the heap is used up.
-pub fn build(on: Tube, heap: [Grain], habits: Habits, smallest_grain: Int) -> Larva {
+// Takes one turn: cements a grain in the notch, or closes it, or finds a mix empty.
+fn Larva.work(edit self, column: Int) {
+  proved require @edge.deepest_notch() == column
+
+  spec above = (old self).stretches(column, (old self).edge.heights[column])
+  spec count = (old self).case.stones.size
+
+  // The stretches are tried in order until one has a fit, and the notch is closed only if none has.
+  claim before Larva.try_stretch(_, notch, stretch) {
+    notch == column
+      and above.get(Larva.try_stretch.calls.size) == stretch
+      and not Larva.try_stretch returned true
+  }
+
+  claim before Rim.seal(_, _) {
+    Larva.try_stretch.calls.size == above.size and not Larva.try_stretch returned true
+  }
+
+  // What's cemented is from the mix of one of those stretches, and isn't centered above it.
+  claim @case.stones.size <= count + 1
+  claim if @case.stones.get(count) is some(added) {
+    any stretch in above {
+      added.grain.mix == stretch.mix and has_room(@case.tube, @chart, stretch, added.place.here)
+    }
+  }
+
+  bottom = @edge.heights[column]
+  stretches = @stretches(column, bottom)
+  var narrowest = Int.max_value()
+  for stretch in stretches {
+    width = @handful(stretch.mix).map(at => @heap[at].outline.bounds.width()).min() else {
+      @empty_mix = stretch.mix
+      return
+    }
+
+    if @try_stretch(column, stretch) { return }
+    narrowest = min(narrowest, width)
+  }
+
+  // These grains would do no better a step to the side, and a large one has many such steps. Where
+  // the chart changes, other grains might.
+  for beside in @edge.columns_near(column, reach: narrowest / 8) {
+    if @stretches(beside, bottom) == stretches { @edge.seal(beside) }
+  }
+}
+
+// Works until the case reaches the mouth all around, or a mix that's needed is used up.
+pub fn build(
+  on: Tube,
+  heap: [Grain],
+  habits: Habits,
+  smallest_grain: Int,
+  chart: Chart = plain_chart,
+) -> Larva {
   // No grain is lost, made up or used twice.
   claim every one: Grain { result.copies_of(one) == heap.count(loose => loose == one) }
-  claim result.case.tube == on and result.habits == habits
-  claim result.heap.is_empty() or result.has_finished()
-  claim never uses Case.cement except [Larva.work]
+  claim result.case.tube == on and result.habits == habits and result.chart == chart
+  claim match result.empty_mix {
+    some(mix) => not result.has_finished() and every loose in result.heap { loose.mix != mix }
+    none => result.has_finished()
+  }
+
+  claim never uses Case.cement except [Larva.try_stretch]
+  claim never uses Larva.try_stretch except [Larva.work]
   claim never uses Rim.seal except [Larva.work]
 
-  var builder = Larva(on, copy heap, habits, smallest_grain)
-  while not builder.heap.is_empty() and builder.edge.deepest_notch() is some(column) {
+  var builder = Larva(on, copy heap, habits, smallest_grain, chart)
+  while builder.empty_mix is none and builder.edge.deepest_notch() is some(column) {
     builder.work(column)
   }
 
   builder
 }
 
-// This is false if the heap ran out first.
+// This is false if a mix ran out first.
 pub fn Larva.has_finished(self) -> Bool { @edge.deepest_notch() is none }

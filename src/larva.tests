@@ -1,3 +1,4 @@
+import random
 import ./grain { Gravel, Mineral }
 import ./outline { Point }
 import ./plain
@@ -7,6 +8,9 @@ fn cone() -> Tube { Tube { tail: 30_000, mouth: 45_000, length: 20_000 } }
 fn gravel() -> Gravel { Gravel { sizes: [2000, 4000, 7000], minerals: Mineral.all } }
 
 fn usual() -> Habits { Habits { handful: 6, angles: 12 } }
+
+// The only stretch when there's no design.
+const whole_length = Stretch { mix: plain_mix, from: 0, to: 1 }
 
 fn coverage(builder: Larva) -> Int {
   100 * builder.case.stones.sum(stone => stone.place.here.area()) / builder.case.tube.area()
@@ -39,11 +43,11 @@ test "grains that are too large for the tube's length are all rejected" {
 
 test "each grain of the handful is tried at each angle, and the losers wait their turn" {
   var builder = Larva(cone(), gravel().heap_of(8, 5), Habits { handful: 3, angles: 2 }, 2000)
-  fits = builder.try_handful(builder.notch_at(0))
+  fits = builder.try_handful(builder.notch_at(0, plain_mix), whole_length)
   expect fits.map(fit => fit.heap_index) == [0, 0, 1, 1, 2, 2]
   expect fits[0].spot != fits[1].spot
-  builder.fill(0, fits)
-  expect builder.handful().map(at => builder.heap[at].number) == [3, 4, 5]
+  expect builder.fill(plain_mix, fits)
+  expect builder.handful(plain_mix).map(at => builder.heap[at].number) == [3, 4, 5]
 }
 
 test "a cemented grain is only turned and moved" (seed: Int) {
@@ -80,7 +84,7 @@ test "each fit is as deep as it can go, and its score is the average gap around 
   var builder = Larva(on, mix.heap_of(40, 7), Habits { handful: 2, angles: 3 }, mix.smallest())
   while not builder.heap.is_empty() and builder.edge.deepest_notch() is some(column) {
     obstacles = plain.obstacles_in(builder.case)
-    for fit in builder.try_handful(builder.notch_at(column)) {
+    for fit in builder.try_handful(builder.notch_at(column, plain_mix), whole_length) {
       expect not plain.has_deeper_seat(fit.spot, builder.edge.frame(column), obstacles)
       expect (F64(fit.slack) / 1e6 - plain.average_gap(fit.spot, obstacles)).abs() < 0.001
     }
@@ -97,7 +101,8 @@ test "the larva sees all that a grain could feel from the far side of a notch" {
   aside = Vector { x: each(-0.5, 0.5) * loose.diameter(), y: 0.0 }
   bottom = builder.edge.frame(100)
   spot = loose.mapped(corner => bottom.to_flat(corner.plus(aside))).rounded()
-  expect builder.notch_at(100).slack(spot) == Notch(builder.case, bottom, 1e9).slack(spot)
+  expect builder.notch_at(100, plain_mix).slack(spot)
+    == Notch(builder.case, bottom, 1e9).slack(spot)
 }
 
 test "of two fits that score the same, the one that was tried first wins" {
@@ -113,7 +118,7 @@ test "handfuls go through the heap in order, and start over at its end" (seed: I
   var queue = List.filled_by(9, number => number)
   while not queue.is_empty() and builder.edge.deepest_notch() is some(column) {
     tried = copy queue.first_items(handful)
-    expect builder.handful().map(at => builder.heap[at].number) == tried
+    expect builder.handful(plain_mix).map(at => builder.heap[at].number) == tried
     builder.work(column)
     queue =
       (queue[tried.size..] + tried).filter(number => builder.heap.any(it => it.number == number))
@@ -143,4 +148,107 @@ test "a notch that nothing fits is closed for an eighth of the narrowest grain t
   builder.work(0)
   expect builder.heap == heap
   expect builder.edge.heights == [300, 300, 300] + List.filled(155, 0) + [300, 300]
+}
+
+fn chart_of(rows: Str) -> Chart { Chart.of_rows(rows.words().map(row => row.char_list())) }
+
+// Returns a heap of squares, each with this symbol and width. At one angle, a square that's w wide
+// sits on the starting rim with its center w / 2 + 4 micrometers up.
+fn squares(kinds: [(Char, Int)]) -> List<Grain> {
+  List.filled_by(kinds.size, number => {
+    (mix, width) = kinds[number]
+    corners = [(-1, -1), (1, -1), (1, 1), (-1, 1)]
+    outline = Outline(corners.map(((x, y)) => Point { x: x * width / 2, y: y * width / 2 }))
+    Grain { number, mineral: :slate, outline, mix }
+  })
+}
+
+// Its tube is 12 mm long, and its columns are 0.5 mm wide.
+fn larva_for(rows: Str, kinds: [(Char, Int)], handful: Int = 1) -> Larva {
+  on = Tube { tail: 80_000, mouth: 80_000, length: 12_000 }
+  Larva(on, squares(kinds), Habits { handful, angles: 1 }, 3000, chart_of(rows))
+}
+
+fn Larva.cemented(self) -> List<Int> { @case.stones.map(stone => stone.grain.number) }
+
+test "a grain's center may be at the top of its stretch, but no higher" {
+  (width, winner) = each((5992, 1), (5994, 0))
+  var builder = larva_for("b b b a", [('b', 2000), ('a', width)])
+  builder.work(0)
+  expect builder.cemented() == [winner]
+}
+
+test "a stretch isn't passed over while one grain of its handful fits" {
+  var builder = larva_for("b b b a", [('b', 2000), ('a', 9000), ('a', 5000)], handful: 2)
+  builder.work(0)
+  expect builder.cemented() == [2]
+}
+
+test "a mix that comes again higher up gets a new handful, and that stretch's top" {
+  var builder = larva_for("a a a a b a", [('a', 5000), ('a', 9000), ('b', 9000)])
+  builder.work(0)
+  expect builder.cemented() == [1]
+}
+
+test "a notch is closed only when its last stretch has failed" {
+  (width, cemented): (Int, List<Int>) = each((11_000, [2]), (13_000, []))
+  var builder = larva_for("c c c c b a", [('a', 9000), ('b', 9000), ('c', width)])
+  builder.work(0)
+  expect builder.cemented() == cemented and builder.empty_mix is none
+  expect (builder.edge.heights[0] == 12_000) == cemented.is_empty()
+}
+
+test "the stretches start at the bottom of the notch, and not at its sides" {
+  var builder = larva_for("b b b a", [('a', 5900), ('b', 2000), ('a', 1000)])
+  builder.work(0)
+  expect builder.edge.heights[5] == 5904 and builder.edge.heights[6] == 0
+  builder.work(6)
+  expect builder.cemented() == [0, 2]
+}
+
+test "the larva stops at an empty mix, even if a later stretch has a fit" {
+  var builder = larva_for("c c c c b a", [('a', 9000), ('c', 2000)])
+  builder.work(0)
+  expect builder.empty_mix == 'b' and builder.heap.size == 2 and builder.edge.heights.max() == 0
+}
+
+test "an empty mix doesn't stop the larva until it's needed" {
+  builder = larva_for("b a", [('a', 2000), ('a', 2000)])
+  built = build(builder.case.tube, builder.heap, builder.habits, 3000, builder.chart)
+  expect built.cemented() == [0, 1] and built.empty_mix == 'a'
+}
+
+test "a notch isn't closed into a column that has other stretches" {
+  var builder = larva_for("aab aab", [('a', 16_000), ('b', 2000)])
+  builder.work(0)
+  expect builder.edge.heights == List.filled(5, 12_000) + List.filled(155, 0)
+
+  // The chart's first two columns are alike, and meet after the rim's column 52.
+  builder.work(52)
+  expect builder.edge.heights[47..58] == [0] + List.filled(9, 12_000) + [0]
+}
+
+test "a notch is closed by the narrowest grain that was tried for any stretch" {
+  var builder = larva_for("b b b a", [('a', 8000), ('b', 16_000)])
+  builder.work(80)
+  expect builder.edge.heights.count(height => height > 0) == 5
+}
+
+// A plain model keeps a queue for each mix, and sends each handful to the back of it.
+test "each mix keeps its own place in the order of handfuls" (seed: Int) {
+  handful = each(1, 2, 5)
+  var rng = random.new(seed), queues = Map<Char, List<Int>>()
+  heap = squares(List.filled_by(24, _ => (['a', 'b'][rng.below(2)], 2000 * rng.between(1, 7))))
+  for loose in heap { queues.get_or_insert(loose.mix, []).push(loose.number) }
+  var builder = Larva(cone(), heap, Habits { handful, angles: 1 }, 2000, chart_of("ab ba ab"))
+  while builder.edge.deepest_notch() is some(column) {
+    stretches = builder.stretches(column, builder.edge.heights[column])
+    stretch = stretches[rng.below(stretches.size)]
+    edit queue = queues.get_or_insert(stretch.mix, [])
+    tried = copy queue.first_items(handful)
+    expect builder.handful(stretch.mix).map(at => builder.heap[at].number) == tried
+    if tried.is_empty() { break }
+    if not builder.try_stretch(column, stretch) { builder.edge.seal(column) }
+    queue = (queue[tried.size..] + tried).filter(number => not builder.cemented().has(number))
+  }
 }

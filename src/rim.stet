@@ -1,5 +1,6 @@
 // The growing rim, kept as the height that the grains reach in each of many narrow columns around
 // the tube.
+import ./chart { Share }
 import ./outline { Outline }
 import ./shape { Shape, Vector, whole }
 import ./tube { Frame, Tube }
@@ -55,6 +56,11 @@ pub fn Rim.deepest_notch(self) -> Int? {
 
 // A column outside the list is one of those in it, a lap earlier or later.
 fn Columns.lap_of(self, column: Int) -> F64 { (F64(column) + 0.5) / F64(@count) - 0.5 }
+
+// Returns how far around the tube a column is from the picture's left edge, as `lap_of` places it.
+pub fn Rim.way_around(self, column: Int) -> Share {
+  Share { part: 2 * column + 1, whole: 2 * @columns.count }
+}
 
 fn Columns.column_of(self, flat: Vector) -> F64 { (@tube.lap_of(flat) + 0.5) * F64(@count) - 0.5 }
 
@@ -127,10 +133,11 @@ pub fn Rim.raise(edit self, spot: Outline) {
   for top in @columns.tops(spot) { @heights[top.column] = max(@heights[top.column], top.height) }
 }
 
-// Closes a notch for good, along with the rim for `reach` micrometers on either side.
-pub fn Rim.seal(edit self, column: Int, reach: Int = 0) {
+// Returns a column, and those for `reach` micrometers on either side.
+pub fn Rim.columns_near(self, column: Int, reach: Int) -> List<Int> {
   side = reach * @heights.size / @columns.tube.mouth
-  for closed in column - side..=column + side {
-    @heights[closed.floor_mod(@heights.size)] = @columns.tube.length
-  }
+  List.filled_by(2 * side + 1, at => (column - side + at).floor_mod(@heights.size))
 }
+
+// Closes a column for good.
+pub fn Rim.seal(edit self, column: Int) { @heights[column] = @columns.tube.length }

@@ -52,8 +52,15 @@ test "on a cone, heights are measured along the wall" {
   expect (edge.heights[110] - 3000).abs() <= 1 and edge.heights.max() == edge.heights[110]
 }
 
+test "a column is as far around the tube as its frame is" {
+  column = each(0..10)
+  around = small_rim().way_around(column)
+  from_left = small_rim().frame(column).origin.x + 5000.0
+  expect (from_left - 10_000.0 * F64(around.part) / F64(around.whole)).abs() < 1e-6
+}
+
 test "a wide seal reaches across the seam" {
   var edge = small_rim()
-  edge.seal(1, reach: 2000)
+  for column in edge.columns_near(1, reach: 2000) { edge.seal(column) }
   expect edge.heights == [9000, 9000, 9000, 9000, 0, 0, 0, 0, 0, 9000]
 }
