@@ -61,7 +61,7 @@ fn chip(edit rng: random.Rng, mineral: Mineral) -> Shape {
 }
 
 // A grain depends only on the seed and its number, so a larger heap begins with the smaller one.
-fn Gravel.grain(self, seed: Int, number: Int) -> Grain {
+pub fn Gravel.grain(self, seed: Int, number: Int) -> Grain {
   claim @allows(result) and result.number == number
 
   var rng = random.stream(seed, number)
@@ -78,11 +78,12 @@ fn Gravel.grain(self, seed: Int, number: Int) -> Grain {
   Grain { number, mineral, outline: made, mix: @symbol }
 }
 
-pub fn Gravel.heap_of(self, count: Size, seed: Int) -> List<Grain> {
+// The grains are numbered from `first`.
+pub fn Gravel.heap_of(self, count: Size, seed: Int, first: Size = 0) -> List<Grain> {
   claim result.size == count
-  claim every at, made in result { @allows(made) and made.number == at }
+  claim every at, made in result { @allows(made) and made.number == first + at }
 
-  List.filled_by(count, number => @grain(seed, number))
+  List.filled_by(count, at => @grain(seed, first + at))
 }
 
 // Returns the smallest heap whose grains add up to this many square micrometers.

@@ -4,6 +4,7 @@ import ./chart { Chart, Share, Stretch }
 import ./grain { Grain, plain_mix }
 import ./notch { Notch }
 import ./outline { Outline }
+import ./quarry { Quarry }
 import ./rim { Rim }
 import ./shape { Shape, Vector }
 import ./tube { Tube }
@@ -41,6 +42,8 @@ pub type Larva {
   next: Map<Char, Size> = Map(),
   // The larva has stopped, since it needed a handful of this mix and there was none.
   pub readonly empty_mix: Char? = none,
+  // The grains that have been added to the first heap.
+  pub readonly replacements: ProofOnly<List<Grain>> = proof_only([]),
 }
   // No grain sticks out past the mouth.
   claim every stone in @case.stones { stays_below_mouth(@case.tube, stone.place.here) }
@@ -130,7 +133,7 @@ fn Larva.try_handful(self, target: Notch, stretch: Stretch) -> List<Fit> {
   fits
 }
 
-// Every grain is either in the case or in the heap, so this never changes.
+// Every grain is either in the case or in the heap, so only a replacement changes this.
 pub spec fn Larva.copies_of(self, one: Grain) -> Int {
   @case.stones.count(stone => stone.grain == one) + @heap.count(loose => loose == one)
 }
@@ -242,16 +245,37 @@ fn Larva.work(edit self, column: Int) {
   }
 }
 
-// Works until the case reaches the mouth all around, or a mix that's needed is used up.
+// Adds a new grain of a mix to the end of the heap.
+fn Larva.replace(edit self, mix: Char, source: Quarry) {
+  fresh = source.grain(mix, number: @case.stones.size + @heap.size)
+  @replacements = proof_only(@replacements + [fresh])
+  @heap.push(fresh)
+}
+
+// Works until the case reaches the mouth all around, or a mix that's needed is used up. If there's
+// a `source`, each grain that's cemented is replaced from it.
 pub fn build(
   on: Tube,
   heap: [Grain],
   habits: Habits,
   smallest_grain: Int,
   chart: Chart = plain_chart,
+  source: Quarry? = none,
 ) -> Larva {
-  // No grain is lost, made up or used twice.
-  claim every one: Grain { result.copies_of(one) == heap.count(loose => loose == one) }
+  // No grain is lost or used twice, and none is made up but the source's.
+  claim every one: Grain {
+    result.copies_of(one) == (heap + result.replacements).count(loose => loose == one)
+  }
+
+  claim every at, fresh in result.replacements {
+    source is some(pit) and pit.allows(fresh) and fresh.number == heap.size + at
+  }
+
+  // With a source, a mix can only be empty if it always was.
+  claim if source is not none and result.empty_mix is some(mix) {
+    every loose in heap { loose.mix != mix }
+  }
+
   claim result.case.tube == on and result.habits == habits and result.chart == chart
   claim match result.empty_mix {
     some(mix) => not result.has_finished() and every loose in result.heap { loose.mix != mix }
@@ -264,7 +288,11 @@ pub fn build(
 
   var builder = Larva(on, copy heap, habits, smallest_grain, chart)
   while builder.empty_mix is none and builder.edge.deepest_notch() is some(column) {
+    count = builder.case.stones.size
     builder.work(column)
+    if source is some(pit) and builder.case.stones.get(count) is some(added) {
+      builder.replace(added.grain.mix, pit)
+    }
   }
 
   builder

@@ -252,3 +252,22 @@ test "each mix keeps its own place in the order of handfuls" (seed: Int) {
     queue = (queue[tried.size..] + tried).filter(number => not builder.cemented().has(number))
   }
 }
+
+test "with a source, pebbles fill a thin stripe and leave the heap as large as it was" {
+  source = Quarry {
+    mixes: [
+      Gravel { symbol: 'o', sizes: [7000], minerals: [:garnet] },
+      Gravel { symbol: '.', sizes: [3000], minerals: [:slate] },
+    ],
+    seed: 1,
+  }
+
+  count = each(1, 4)
+  heap = source.heap_of(_ => count)
+  builder =
+    build(cone(), heap, Habits { handful: 2, angles: 4 }, 3000, chart_of(". . . . o"), source)
+  expect builder.has_finished() and builder.heap.size == heap.size
+  expect builder.case.stones.count(stone => stone.grain.mineral == :garnet) > 4
+  numbers = builder.cemented() + builder.heap.map(it => it.number)
+  expect numbers.sorted() == List.filled_by(numbers.size, number => number)
+}

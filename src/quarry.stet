@@ -1,0 +1,48 @@
+// Makes the grains of several mixes. They're numbered in the order that they're made.
+import ./grain { Grain, Gravel }
+
+pub data Quarry { mixes: List<Gravel>, seed: Int } where mixes.size > 0
+
+pub fn Quarry.smallest(self) -> Int {
+  @mixes.map(mix => mix.smallest()).min() else panic("there's a mix")
+}
+
+pub fn Quarry.largest(self) -> Int {
+  @mixes.map(mix => mix.largest()).max() else panic("there's a mix")
+}
+
+// The grain is convex, and has a size and a mineral of the mix that it belongs to.
+pub spec fn Quarry.allows(self, made: Grain) -> Bool {
+  any mix in @mixes { mix.allows(made) }
+}
+
+pub fn Quarry.grain(self, symbol: Char, number: Int) -> Grain {
+  claim @allows(result) and result.mix == symbol and result.number == number
+
+  mix = @mixes.first_where(mix => mix.symbol == symbol) else panic("no mix has this symbol")
+  mix.grain(@seed, number)
+}
+
+// Returns a heap with `count` grains of each mix.
+pub fn Quarry.heap_of(self, count: pure fn(Gravel) -> Size) -> List<Grain> {
+  claim every at, made in result { @allows(made) and made.number == at }
+
+  var heap = List<Grain>()
+  for mix in @mixes {
+    heap.append(mix.heap_of(count(mix), @seed, first: heap.size))
+  }
+
+  heap
+}
+
+// A heap whose grains are replaced has this many handfuls of each mix, if there's room.
+const spare_handfuls = 3
+
+// Returns how many grains of a mix to start with, if each that's cemented will be replaced. As many
+// are rejected in the end, and they may all be of the largest size, so the tube's area limits them.
+pub fn Quarry.stock_of(self, mix: Gravel, tube_area: Int, handful: Int) -> Size {
+  claim result >= 1
+
+  room = tube_area / @mixes.size / mix.largest().pow(2)
+  max(1, min(room, spare_handfuls * min(handful, room)))
+}

@@ -1,0 +1,36 @@
+import ./shape { Shape }
+
+fn sand_and_pebbles() -> Quarry {
+  Quarry {
+    mixes: [
+      Gravel { symbol: 's', sizes: [2000, 1000], minerals: [:quartz] },
+      Gravel { symbol: 'p', sizes: [9000, 10_000], minerals: [:garnet] },
+    ],
+    seed: 3,
+  }
+}
+
+test "a heap has each mix's own grains, and no number twice" {
+  heap = sand_and_pebbles().heap_of(mix => if mix.symbol == 's' { 2 } else { 3 })
+  expect heap.map(made => made.mix) == ['s', 's', 'p', 'p', 'p']
+  expect heap.map(made => made.number) == [0, 1, 2, 3, 4]
+  for made in heap {
+    is_pebble = made.mix == 'p'
+    expect (made.mineral == :garnet) == is_pebble
+    expect (Shape.of(made.outline).diameter() > 2000.0) == is_pebble
+    expect made == sand_and_pebbles().grain(made.mix, made.number)
+  }
+}
+
+test "the smallest and largest sizes are those of any mix" {
+  expect sand_and_pebbles().smallest() == 1000 and sand_and_pebbles().largest() == 10_000
+}
+
+test "a mix starts with three handfuls, or what fits its share of the tube, and never with none" {
+  (square_mm, handful, sand, pebbles) =
+    each((9000, 8, 24, 24), (2000, 8, 24, 10), (2000, Int.max_value(), 250, 10), (4, 8, 1, 1))
+
+  source = sand_and_pebbles()
+  expect source.mixes.map(mix => source.stock_of(mix, square_mm * 1_000_000, handful))
+    == [sand, pebbles]
+}
