@@ -6,6 +6,11 @@ import ./options { Minerals, Sizes }
 // This has just the mixes that the chart uses, in the file's order.
 pub data Design { mixes: List<Gravel>, chart: Chart } where mixes.size > 0
 
+// Returns the design of a case that's all one mix.
+pub fn Design.plain(mix: Gravel) -> Design {
+  Design { mixes: [mix], chart: Chart.filled(mix.symbol) }
+}
+
 pub type Flaw = no_chart | bad_line(number: Int, problem: Text)
 
 pub Flaw is Shown {

@@ -1,36 +1,59 @@
 // Reads the options, has the larva build its case, and writes the picture.
 import cli
 import io
+import system
+import ./design { Design }
 import ./grain { Grain }
 import ./larva { Larva }
 import ./options { Options }
 import ./pile
 import ./poster
+import ./quarry { Quarry }
 import ./sheet
 
-// Unless the user counts them out, the grains have this much area, as a percentage of the tube's.
+// Unless the user counts them out, a lone mix has this much area, as a percentage of the tube's.
 const heap_percent = 110
 
-// Neither this nor `draw` can read a clock or draw on chance, so the options decide the picture.
-fn build(chosen: Options) -> Larva uses nothing {
-  // The larva has the tube and the habits that were asked for.
+fn read_design(chosen: Options) -> Design {
+  file = chosen.design else return Design.plain(chosen.to_gravel())
+
+  // A byte that isn't UTF-8 makes a bad line, which can then be named.
+  design.read(io.read(file.path()).utf8_lossy(), chosen.tail)
+}
+
+fn quarry_for(chosen: Options, plan: Design) -> Quarry {
+  Quarry { mixes: plan.mixes, seed: chosen.seed }
+}
+
+// Neither this nor `draw` can read a clock or draw on chance, so the options and the design decide
+// the picture.
+fn build(chosen: Options, plan: Design) -> Larva uses nothing {
+  // The larva has the tube, the habits and the chart that were asked for.
   claim result.case.tube.tail == 1000 * chosen.tail
     and result.case.tube.mouth == 1000 * chosen.mouth
     and result.case.tube.length == 1000 * chosen.length
   claim result.habits.handful == chosen.handful and result.habits.angles == chosen.angles
+  claim result.chart == plan.chart
 
-  // Each grain in the case or the heap is there once, is convex, and has a chosen size and mineral.
+  // Each grain in the case or the heap is there once, is convex, and has a size and a mineral of
+  // its own mix.
   claim every one: Grain {
     if result.copies_of(one) > 0 {
-      result.copies_of(one) == 1 and chosen.to_gravel().allows(one)
+      result.copies_of(one) == 1 and any mix in plan.mixes { mix.allows(one) }
     }
   }
 
   on = chosen.to_tube()
-  gravel = chosen.to_gravel()
-  heap = match chosen.grains {
-    some(count) => gravel.heap_of(count, chosen.seed)
-    none => gravel.heap_covering(on.area() * heap_percent / 100, chosen.seed)
+  source = quarry_for(chosen, plan)
+
+  // There's no telling how much of the tube each of several mixes will cover.
+  is_replenished = chosen.grains is none and plan.mixes.size > 1
+  heap = if chosen.grains is some(count) {
+    source.heap_of(_ => count)
+  } else if is_replenished {
+    source.heap_of(mix => source.stock_of(mix, on.area(), chosen.handful))
+  } else {
+    plan.mixes[0].heap_covering(on.area() * heap_percent / 100, chosen.seed)
   }
 
   // The prover doesn't reliably find this count by itself.
@@ -38,31 +61,47 @@ fn build(chosen: Options) -> Larva uses nothing {
     grain.numbered_grains_differ(heap, one)
   }
 
-  larva.build(on, heap, chosen.to_habits(), gravel.smallest())
+  larva.build(
+    on,
+    heap,
+    chosen.to_habits(),
+    source.smallest(),
+    plan.chart,
+    if is_replenished { source } else { none },
+  )
 }
 
-fn draw(builder: Larva, chosen: Options) -> Text uses nothing {
+fn draw(builder: Larva, chosen: Options, plan: Design) -> Text uses nothing {
   if chosen.wrap { return sheet.mug_wrap(builder.case) }
-  gravel = chosen.to_gravel()
-  mound = pile.tip(builder.heap, gravel.smallest(), gravel.largest())
+  source = quarry_for(chosen, plan)
+  mound = pile.tip(builder.heap, source.smallest(), source.largest())
   poster.draw(builder.case, mound, chosen.seed)
 }
 
-fn summary(builder: Larva) -> Text {
+fn summary(builder: Larva, chosen: Options) -> Text {
   stones = builder.case.stones
   covered = 100 * stones.sum(stone => stone.place.here.area()) / builder.case.tube.area()
-  warning = if builder.has_finished() { "" } else { " (the heap ran out before the mouth)" }
+  warning = match builder.empty_mix {
+    none => ""
+    some(mix) if chosen.design is not none => " (mix {mix} ran out before the mouth)"
+    some(_) => " (the heap ran out before the mouth)"
+  }
+
   "{stones.size} cemented, {builder.heap.size} rejected, {covered}% of the tube covered{warning}"
 }
 
 fn main() -> u8 {
   chosen = cli.read<Options>("caddis") catch e { return cli.report(e) }
-  builder = build(chosen)
-  picture = draw(builder, chosen)
+  plan = read_design(chosen) catch e {
+    return io.report(2, "caddis: --design: {system.unquoted_line("{e}")}")
+  }
+
+  builder = build(chosen, plan)
+  picture = draw(builder, chosen, plan)
   io.save_or_print(chosen.out?.path(), add => add(picture)) catch e {
     return io.report(1, "caddis: {e}")
   }
 
-  io.print_error("caddis: {summary(builder)}")
+  io.print_error("caddis: {summary(builder, chosen)}")
   0
 }

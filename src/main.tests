@@ -1,5 +1,5 @@
 // These tests run the real main on a simulated machine.
-import server/scenarios { read_file, run_command }
+import server/scenarios { CommandResult, read_file, run_command, write_file }
 import ./audit
 import ./grain
 import ./shape
@@ -242,5 +242,120 @@ test "the lettering fits the page, whichever drawing is largest and however long
     }
 
     expect cone.layout_fault_in(svg) is none
+  })
+}
+
+test "the help gives the usual sizes and minerals" with scenarios {
+  with_tool(() => {
+    help = run_command("--help").stdout
+    expect help.contains("(3,4,6,9,13 by default)")
+    expect help.contains("(quartz,granite,sandstone,jasper,olivine,slate by default)")
+  })
+}
+
+test "the usual sizes are refused on a tail that's too narrow for them" with scenarios {
+  with_tool(() => {
+    refused = run_command("--tail 51")
+    expect refused.exit_code == 2 and refused.stderr.contains("more than a quarter of --tail")
+  })
+}
+
+fn run_design(file: Str, arguments: Str) -> CommandResult {
+  write_file("design.txt", file)
+  run_command("--design design.txt {arguments}")
+}
+
+test "a design with one mix gives the same picture as its sizes and minerals" with scenarios {
+  file = each("x 2.5,6 slate,quartz\n\nx", "z 1 pyrite\n# 2.5,6 slate,quartz\n\n###\n###\n###\n")
+  more = each("", "--wrap", "--grains 9", "--grains 90 --seed 4", "--handful 99")
+  with_tool(() => {
+    designed = run_design(file, "--tail 30 --mouth 40 --length 12 --angles 4 {more}")
+    expect designed.exit_code == 0
+    expect designed.stdout == run_command("{small} --minerals slate,quartz {more}").stdout
+  })
+}
+
+test "a mix that the chart doesn't use changes nothing" with scenarios {
+  more = each("", "--grains 20")
+  file = "a 3 slate\nb 5 quartz\n\nab\nba\n"
+  with_tool(() => {
+    arguments = "--tail 30 --mouth 40 --length 12 --angles 4 {more}"
+    expect run_design("z 1,7 pyrite\n{file}", arguments) == run_design(file, arguments)
+  })
+}
+
+test "a design's case is saved, and the summary names a mix that ran out" with scenarios {
+  set_time_limit(120s)
+  (file, arguments, summary_end): (Text, Str, Str) = each(
+    (
+      "x 3,4,6,9,13 quartz,granite,sandstone,jasper,olivine,slate\n\nxx\nxx\n",
+      "",
+      " 996 cemented, 90 rejected, 87% of the tube covered",
+    ),
+    (
+      "b 4 quartz\na 4 basalt\n\nb\na\n",
+      "--tail 250 --mouth 250 --length 95 --grains 3",
+      " 3 cemented, 3 rejected, 0% of the tube covered (mix a ran out before the mouth)",
+    ),
+    (
+      "o 40 garnet\n. 3 quartz\n\n{".\n".repeat(11)}o\n",
+      "--tail 250 --mouth 250 --length 60 --grains 5",
+      " 5 cemented, 5 rejected, 0% of the tube covered (mix . ran out before the mouth)",
+    ),
+    (
+      "b 2 quartz\r\n# 2 garnet\r\nz 9 slate\r\n\r\n#b\r\n\r\n",
+      "--tail 40 --mouth 60 --length 30 --grains 2",
+      " 2 cemented, 2 rejected, 0% of the tube covered (mix # ran out before the mouth)",
+    ),
+    (
+      "o 16 garnet\n. 6,9 basalt\n\n{".\n".repeat(11)}o\n",
+      "--tail 250 --mouth 250 --length 96 --wrap",
+      "% of the tube covered",
+    ),
+    (
+      "\\ 4 quartz\n\n\\\n",
+      "--grains 0",
+      " 0 cemented, 0 rejected, 0% of the tube covered (mix \\ ran out before the mouth)",
+    ),
+  )
+
+  with_tool(() => {
+    made = run_design(file, "--out case.svg {arguments}")
+    expect made.exit_code == 0 and made.stdout == "" and made.stderr.ends_with("{summary_end}\n")
+    expect read_file("case.svg") is some(svg) and svg.starts_with("<svg ")
+  })
+}
+
+test "a bad design is refused, and no picture is written" with scenarios {
+  (file, arguments, message) = each(
+    (". 4 basalt\n# 4 quartz\n\n..#.\n.#.\n..?.\n", "", "line 5: this row's length is 3"),
+    (". 4 basalt\no 41 garnet\n\n..\n", "", "line 2: sizes can't be more than a quarter of --tail"),
+    (". 4 basalt\n", "", "there's no chart"),
+    (". 4 quartz\n\n.\n", "--minerals quartz", "--design can't be used with"),
+    (". 4 quartz\n\n.\n", "--sizes 3,4,6,9,13", "--design can't be used with"),
+    (". 4 quartz\n\n.\n", "--design missing.txt", "no such file or folder"),
+  )
+
+  with_tool(() => {
+    refused = run_design(file, "--out case.svg {arguments}")
+    expect refused.exit_code == 2 and refused.stdout == "" and refused.stderr.contains(message)
+    expect read_file("case.svg") is none
+  })
+}
+
+test "a line of a design that isn't UTF-8 is named" with scenarios {
+  with_tool(() => {
+    write_file("design.txt", concat([". 4 quartz\n\n.\n", [0xe9]]))
+    refused = run_command("--design design.txt")
+    expect refused.exit_code == 2 and refused.stderr.contains("line 4: ")
+  })
+}
+
+test "the key has a mineral once, however many mixes have it" with scenarios {
+  with_tool(() => {
+    file = "a 3 slate\nb 4 slate\nc 5 garnet\n\nc\nb\na\n"
+    words = audit.lettering_in(run_design(file, "--grains 5").stdout)
+    expect words[2..6] == ["garnet", "0 of 5 used", "slate", "5 of 10 used"]
+    expect words[6..] == ["The case, unrolled: 5 grains", "The heap: 10 rejects"]
   })
 }

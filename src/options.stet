@@ -65,24 +65,32 @@ const usual_minerals = Minerals {
 // Fits grains around a widening tube as a caddisfly larva does, and draws the case as SVG.
 pub data Options {
   out: cli.File?,  // save the picture here, and don't print it
-  wrap: Bool,  // draw just the case, to go around a mug
-  seed: Int = 1,  // which heap of grains to make
-  sizes: Sizes = usual_sizes,  // millimeters across a grain
-  minerals: Minerals = usual_minerals,  // what the grains are made of
-  grains: Size?,  // grains in the heap, or else there's a tenth more than the tube's area
-  tail: Millimeters = 160,  // millimeters around the narrow end
-  mouth: Millimeters = 250,  // millimeters around the wide end
+  wrap: Bool,      // draw just the case, to go around a mug
+  seed: Int = 1,   // which heap of grains to make
+  sizes: Sizes?,   // millimeters across a grain (3,4,6,9,13 by default)
+  // what the grains are made of (quartz,granite,sandstone,jasper,olivine,slate by default)
+  minerals: Minerals?,
+  design: cli.File?,          // lay several mixes by the chart in this file, in place of those two
+  grains: Size?,              // grains of each mix, or else there are enough to reach the mouth
+  tail: Millimeters = 160,    // millimeters around the narrow end
+  mouth: Millimeters = 250,   // millimeters around the wide end
   length: Millimeters = 130,  // millimeters along the wall
-  handful: Count = 8,  // grains to try in each notch
-  angles: Count = 24,  // angles to try for each grain
+  handful: Count = 8,         // grains to try in each notch
+  angles: Count = 24,         // angles to try for each grain
 }
   where tail <= mouth, "--mouth can't be less than --tail",
     mouth - tail <= tube.widest_flare * length,
     "--mouth can't exceed --tail by more than twice --length",
-    sizes.suit(tail), "--sizes can't be more than a quarter of --tail"
+    design is none or (sizes is none and minerals is none),
+    "--design can't be used with --sizes or --minerals",
+    design is not none or (sizes else usual_sizes).suit(tail),
+    "--sizes can't be more than a quarter of --tail"
 
 pub Options is cli.Cli {
-  out as "-o --out FILE", sizes as "--sizes LIST", minerals as "--minerals LIST"
+  out as "-o --out FILE",
+  sizes as "--sizes LIST",
+  minerals as "--minerals LIST",
+  design as "--design FILE"
 }
 
 pub fn Options.to_tube(self) -> Tube {
@@ -94,9 +102,13 @@ pub fn Options.to_tube(self) -> Tube {
 }
 
 pub fn Options.to_gravel(self) -> Gravel {
-  claim result.sizes == @sizes.micrometers and result.minerals == @minerals.kinds
+  claim if @sizes is some(given) { result.sizes == given.micrometers }
+  claim if @minerals is some(given) { result.minerals == given.kinds }
 
-  Gravel { sizes: @sizes.micrometers, minerals: @minerals.kinds }
+  Gravel {
+    sizes: (@sizes else usual_sizes).micrometers,
+    minerals: (@minerals else usual_minerals).kinds,
+  }
 }
 
 pub fn Options.to_habits(self) -> Habits { Habits { handful: @handful, angles: @angles } }

@@ -15,7 +15,15 @@ test "minerals are read in order, with their repeats" {
 }
 
 test "the defaults are those in README.md" {
-  usual = Options { out: none, wrap: false, grains: none }
+  usual = Options {
+    out: none,
+    wrap: false,
+    sizes: none,
+    minerals: none,
+    design: none,
+    grains: none,
+  }
+
   expect usual.seed == 1
   expect usual.to_tube() == Tube { tail: 160_000, mouth: 250_000, length: 130_000 }
   expect usual.to_habits() == Habits { handful: 8, angles: 24 }
