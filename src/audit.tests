@@ -247,10 +247,11 @@ fn Skyline.deepest(self) -> F64 {
   deepest
 }
 
-fn Skyline.has_deepest_notch_under(self, grain: Polygon) -> Bool {
+// Returns the lines under a grain that may be the middle of the deepest notch.
+fn Skyline.deepest_lines_under(self, grain: Polygon) -> List<Int> {
   deepest = @deepest()
   half_width = grain.diameter() / 2.0 + 25.0
-  @lines_near(grain.center(), half_width).any(line => {
+  @lines_near(grain.center(), half_width).filter(line => {
     center = @cone.seen_from(@lap(line), grain.center())
     center.x.abs() <= half_width
       and center.y >= @at(line).low - 2.0
@@ -258,25 +259,71 @@ fn Skyline.has_deepest_notch_under(self, grain: Polygon) -> Bool {
   })
 }
 
-// Lays the drawn grains down again in order, and returns the first that didn't go over what was
-// then the deepest notch. If grains were left over, no notch may be left open. Sizes are in
-// micrometers.
-pub fn Cone.notch_fault_in(self, drawn: [Polygon], sizes: [Int], has_rejects: Bool) -> Text? {
+// Sizes are in micrometers.
+fn Cone.bare_skyline(self, sizes: [Int]) -> Skyline {
   smallest = F64(sizes.min() else panic("there's a size"))
   largest_grain = F64(sizes.max() else panic("there's a size"))
   lines = (6.0 * @mouth / smallest).ceil().to_int_clamped(1, 1_000_000)
   bare = Sounding { may_be_closed: 1.2 * largest_grain > @length }
-  var skyline = Skyline { cone: self, largest_grain, soundings: List.filled(lines, bare) }
+  Skyline { cone: self, largest_grain, soundings: List.filled(lines, bare) }
+}
+
+// Lays the drawn grains down again in order, and returns the first that didn't go over what was
+// then the deepest notch. If the case is finished, no notch may be left open. Sizes are in
+// micrometers.
+pub fn Cone.notch_fault_in(self, drawn: [Polygon], sizes: [Int], is_finished: Bool) -> Text? {
+  var skyline = @bare_skyline(sizes)
   for at, grain in drawn {
     if at > 0 and drawn[at - 1].number == grain.number { continue }
-    if not skyline.has_deepest_notch_under(grain) {
+    if skyline.deepest_lines_under(grain).is_empty() {
       return "grain {grain.number} isn't in the deepest notch"
     }
 
     skyline.add(grain)
   }
 
-  if has_rejects and skyline.deepest() < @length { "a notch was left open" } else { none }
+  if is_finished and skyline.deepest() < @length { "a notch was left open" } else { none }
+}
+
+// A chart as it's written, with a digit in each cell. That's the position of its mix in `sizes`.
+// Each mix has one size, by which its grains can be told from the others'.
+pub data Pattern { rows: List<Text>, sizes: List<Int> }
+
+// Returns whether the chart lets a grain go into the notch on this line. It walks up from the notch
+// a cell at a time. No earlier grain is higher than `peak`.
+fn Skyline.allows(self, pattern: Pattern, grain: Polygon, line: Int, peak: F64) -> Bool {
+  rows = pattern.rows
+  count = @soundings.size
+  column = (2 * line.floor_mod(count) + 1) * rows[0].size / (2 * count)
+  for at, row in reverse rows {
+    top = @cone.length * F64(rows.size - at) / F64(rows.size)
+    if top <= @at(line).low { continue }
+
+    size = pattern.sizes[Int(row[column] - '0')]
+    if grain.has_size(size) and @cone.height(grain.center()) <= top + 2.0 { return true }
+
+    // Any grain of this cell's mix would have fitted, even on top of the highest one so far.
+    if peak + 1.1 * F64(size) < top { return false }
+  }
+
+  false
+}
+
+// Lays the drawn grains down again in order, and returns the first that the chart doesn't allow.
+pub fn Cone.design_fault_in(self, drawn: [Polygon], pattern: Pattern, sizes: [Int]) -> Text? {
+  var skyline = @bare_skyline(sizes), peak = 0.0
+  for at, grain in drawn {
+    if at > 0 and drawn[at - 1].number == grain.number { continue }
+    if not skyline.deepest_lines_under(grain)
+        .any(line => skyline.allows(pattern, grain, line, peak)) {
+      return "grain {grain.number} is of the wrong mix"
+    }
+
+    skyline.add(grain)
+    for corner in grain.corners { peak = max(peak, @height(corner)) }
+  }
+
+  none
 }
 
 // Returns what's between the first `start` and the next `end`.
@@ -412,8 +459,25 @@ test "the audit finds a notch that was passed over" {
   tube = Cone { tail: 4000.0, mouth: 4000.0, length: 9000.0 }
   row = List.filled_by(4, at => block(at, F64(1000 * at - 1500), 5.0))
   upper = block(4, -1500.0, 910.0)
-  expect tube.notch_fault_in(row + [upper], [1300], has_rejects: false) is none
-  expect tube.notch_fault_in(row[..3] + [upper], [1300], has_rejects: false)
+  expect tube.notch_fault_in(row + [upper], [1300], is_finished: false) is none
+  expect tube.notch_fault_in(row[..3] + [upper], [1300], is_finished: false)
     == "grain 4 isn't in the deepest notch"
-  expect tube.notch_fault_in(row, [1300], has_rejects: true) == "a notch was left open"
+  expect tube.notch_fault_in(row, [1300], is_finished: true) == "a notch was left open"
+}
+
+test "the audit finds a grain of the wrong mix" {
+  // This grain is of mix 0. It's left of the middle, and its center is 455 up.
+  (rows, is_allowed) = each(
+    ("01", true),
+    ("10", false),
+    ("1 0", true),
+    ("0 1", false),
+    ("0 0 0 0 0 0 0 1", true),
+    ("{"1 ".repeat(20)}0", false),
+  )
+
+  tube = Cone { tail: 4000.0, mouth: 4000.0, length: 9000.0 }
+  pattern = Pattern { rows: rows.words().map(row => "{row}"), sizes: [1300, 2000] }
+  fault = tube.design_fault_in([block(0, -1500.0, 5.0)], pattern, pattern.sizes)
+  expect (fault is none) == is_allowed
 }

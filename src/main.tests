@@ -170,11 +170,15 @@ fn audit_poster(tail: Int, mouth: Int, length: Int, sizes: [Int], grains: Int, m
   tube = "--tail {tail} --mouth {mouth} --length {length}"
   size_list = sizes.map(size => "{F64(size) / 1000.0}").join(",")
   svg = run_command("{tube} --sizes {size_list} --grains {grains} {more}").stdout
+  cone = audit.Cone { tail: F64(tail * 1000), mouth: F64(mouth * 1000), length: F64(length * 1000) }
+  audit_grains(svg, cone, sizes, grains, is_finished: not audit.grains_in(svg, "heap").is_empty())
+}
+
+fn audit_grains(svg: Str, cone: audit.Cone, sizes: [Int], grains: Int, is_finished: Bool) {
   in_case = audit.grains_in(svg, "case")
   in_heap = audit.grains_in(svg, "heap")
-  cone = audit.Cone { tail: F64(tail * 1000), mouth: F64(mouth * 1000), length: F64(length * 1000) }
   expect cone.fault_in(in_case) is none
-  expect cone.notch_fault_in(in_case, sizes, has_rejects: not in_heap.is_empty()) is none
+  expect cone.notch_fault_in(in_case, sizes, is_finished) is none
   for at, reject in in_heap {
     expect not in_heap[..at].any(other => audit.overlap(reject, other))
   }
@@ -357,5 +361,74 @@ test "the key has a mineral once, however many mixes have it" with scenarios {
     words = audit.lettering_in(run_design(file, "--grains 5").stdout)
     expect words[2..6] == ["garnet", "0 of 5 used", "slate", "5 of 10 used"]
     expect words[6..] == ["The case, unrolled: 5 grains", "The heap: 10 rejects"]
+  })
+}
+
+// A grain's size tells which of these mixes it's from.
+const mix_sizes: List<Int> = [2000, 3000, 4000, 7000]
+
+// The rows have a digit for each cell. Returns how many grains were cemented.
+fn audit_design(mouth: Int, length: Int, rows: [Text], grains: Int?, more: Str) -> Int {
+  mixes = List.filled_by(4, mix => "{mix} {mix_sizes[mix] / 1000} slate,garnet\n").join("")
+  count = if grains is some(each_mix) { "--grains {each_mix}" } else { "" }
+  tube = "--tail 28 --mouth {mouth} --length {length}"
+  made = run_design("{mixes}\n{rows.join("\n")}", "{tube} {count} {more}")
+  [cemented, rejected] = made.stderr.words().filter_map(word => word.to_int()).first_items(2)
+    else panic("the summary has no counts")
+  is_finished = not made.stderr.contains("ran out")
+  expect is_finished or grains is not none
+
+  sizes = Set.of(rows.join("").bytes.map(digit => mix_sizes[Int(digit - '0')])).keys()
+  cone = audit.Cone { tail: 28_000.0, mouth: F64(mouth * 1000), length: F64(length * 1000) }
+  audit_grains(made.stdout, cone, sizes, cemented + rejected, is_finished)
+
+  var in_case = audit.grains_in(made.stdout, "case")
+  expect cone.design_fault_in(in_case, audit.Pattern { rows, sizes: mix_sizes }, sizes) is none
+
+  in_case.dedup_by(it => it.number)
+  in_heap = audit.grains_in(made.stdout, "heap")
+  if grains is some(each_mix) {
+    expect sizes.all(size => (in_case + in_heap).count(it => it.has_size(size)) == each_mix)
+  } else if sizes.size > 1 {
+    // A mix's rejects are one grain, or else they're less than its equal share of the tube.
+    share = (cone.tail + cone.mouth) / 2.0 * cone.length / F64(sizes.size)
+    for size in sizes {
+      rejects = in_heap.filter(it => it.has_size(size))
+      expect rejects.size == 1 or rejects.sum(it => it.area()) < share
+    }
+  }
+
+  cemented
+}
+
+test "a full case keeps to its chart" with scenarios {
+  set_time_limit(120s)
+  rows = each("1 3 0", "01 23", "1 1 1 1 1 1 1 1 1 1 1 3", "1002 2100 0210 0021", "3131313")
+  mouth = each(28, 60)
+  with_tool(() => {
+    chart = rows.words().map(row => "{row}")
+    expect audit_design(mouth, 24, chart, none, "--handful 3 --angles 3") > 30
+  })
+}
+
+type Side = Int where 1 <= it <= 6
+type Length = Int where 1 <= it <= 20
+
+test "the poster keeps the rules, for any chart" (
+  seed: Int,
+  cells: [u8; 36],
+  width: Side,
+  height: Side,
+  length: Length,
+  widening: Percent,
+  grains: Percent?,
+  handful: Few,
+  angles: Few,
+) with scenarios {
+  set_time_limit(120s)
+  rows = cells[..width * height].chunks(width).map(row => row.map(cell => "{cell % 4}").join(""))
+  more = "--seed={seed} --handful {handful} --angles {angles}"
+  with_tool(() => {
+    _ = audit_design(28 + 2 * length * widening / 100, length, rows, grains.map(n => n / 4), more)
   })
 }
