@@ -25,17 +25,58 @@ Build it with `stet build`, which writes tmp/main.
 | `--seed` | 1 | Which heap to make |
 | `--sizes` | 3,4,6,9,13 | Millimeters across a grain, from 1 to a quarter of `--tail` |
 | `--minerals` | the first six here | quartz, granite, sandstone, jasper, olivine, slate, garnet, turquoise, basalt, pyrite |
-| `--grains` | 110% of the tube's area | How many grains are in the heap |
+| `--design` | | A file of mixes and a chart, in place of `--sizes` and `--minerals` |
+| `--grains` | 110% of the tube's area, for one mix | How many grains of each mix are in the heap |
 | `--tail`, `--mouth` | 160, 250 | Millimeters around the narrow and wide ends, up to 10,000. The difference can be up to twice `--length` |
 | `--length` | 130 | Millimeters along the wall, up to 10,000 |
 | `--handful`, `--angles` | 8, 24 | How many grains to try in each notch, and at how many angles |
 
 Repeat a size or a mineral to get more of it. The snuggest fit is the one with the least average
 gap around the grain, in proportion to its size. A summary goes to standard error. The exit code is
-2 for a bad option, 1 if the picture can't be saved, and 102 if memory runs out.
+2 for a bad option or design, 1 if the picture can't be saved, and 102 if memory runs out.
 
 The usual poster has about 1,000 grains and takes under 2 seconds. One with 12,000 takes 15, and one
 with 67,000 takes 2 minutes. Beyond that, the time grows with the square of the number of grains.
+
+## Bands and words
+    # A banded mug, with fine grains at its lip
+    tmp/main --wrap --tail 250 --mouth 250 --length 95 --design designs/bands.txt --out bands.svg
+
+    # A mug that says CADDIS
+    tmp/main --wrap --tail 250 --mouth 250 --length 95 --design designs/caddis.txt --out caddis.svg
+
+A design file has mixes, a blank line, and a chart:
+
+    . 3,4,6 basalt,slate
+    # 3 quartz
+    o 9,13 garnet
+
+    ..##..##
+    oooooooo
+    ........
+
+A mix is a symbol, which is one printable ASCII character, and then sizes and minerals as the options
+take them. A mix that the chart doesn't use is checked, and then ignored. The first bad line is
+refused by its number.
+
+The chart covers the tube as the picture shows it, with its top row at the mouth. Rows share the
+length equally, and columns share the way around, so they widen on a cone. A point on a boundary
+belongs to the cell above or to the right.
+
+From the bottom of the deepest notch straight to the mouth, the cells form stretches of one symbol
+each. The larva tries a handful of the first stretch's mix, and leaves out the fits that stick out of
+the mouth or whose center is above that stretch. If none is left, it tries the next stretch in the
+same notch. When the last one fails, the notch is closed.
+
+**For a cell to show clearly, keep its grains and its neighbors' to half its shorter side.** The
+cells of caddis.txt are about 6 mm each way on its mug, and its letters and their ground are of 2.5
+and 3 mm grains. With grains as large as a cell the letters are ragged, and at one and a half times
+they run together. On a cone, go by the width of the cells nearest the tail.
+
+Without `--grains`, no mix runs out. Each of several mixes has up to three handfuls in the heap, and
+a grain that's cemented is replaced. One that never fits stays there and takes up a place, so give a
+thin stripe only sizes that suit it. With `--grains`, the larva stops when it needs a mix that's
+empty, and the summary names that mix.
 
 ## How sure it is
 **Checked as the program runs,** in exact arithmetic. Each grain that's made:
