@@ -29,6 +29,33 @@ fn stays_below_mouth(on: Tube, spot: Outline) -> Bool {
   spot.corners.all(corner => on.height_of(Vector.of(corner)) <= F64(on.length))
 }
 
+// Returns where the first few grains of a mix are, among those at `from..to`.
+fn positions_of(heap: [Grain], mix: Char, from: Int, to: Int, most: Int) -> List<Int> {
+  require 0 <= from <= to <= heap.size, most >= 0
+  claim result.size == min(most, heap[from..to].count(loose => loose.mix == mix))
+  claim every at, position in result {
+    from <= position < to
+      and heap[position].mix == mix
+      and every other in 0..at { result[other] < position }
+  }
+
+  var found = List<Int>()
+  for position in from..to {
+    invariant found.size == heap[from..position].count(loose => loose.mix == mix)
+      and found.size <= most
+    invariant every at, done in found {
+      from <= done < position
+        and heap[done].mix == mix
+        and every other in 0..at { found[other] < done }
+    }
+
+    if found.size == most { break }
+    if heap[position].mix == mix { found.push(position) }
+  }
+
+  found
+}
+
 pub const plain_chart = Chart.filled(plain_mix)
 
 pub type Larva {
@@ -70,14 +97,9 @@ fn Larva.handful(self, mix: Char) -> List<Int> {
   }
 
   start = @next.get(mix) else 0
-  var picked = List<Int>()
-  for offset in 0..@heap.size {
-    position = (start + offset) % @heap.size
-    if @heap[position].mix == mix { picked.push(position) }
-    if picked.size == @habits.handful { break }
-  }
-
-  picked
+  ahead = positions_of(@heap, mix, start, @heap.size, most: @habits.handful)
+  prove @heap == @heap[0..start] + @heap[start..@heap.size]
+  ahead + positions_of(@heap, mix, 0, start, most: @habits.handful - ahead.size)
 }
 
 // Returns the notch at a column, with all that the mix's handful could run into there.
@@ -138,14 +160,26 @@ pub spec fn Larva.copies_of(self, one: Grain) -> Int {
   @case.stones.count(stone => stone.grain == one) + @heap.count(loose => loose == one)
 }
 
+spec fn Larva.loose_of(self, mix: Char) -> Int { @heap.count(loose => loose.mix == mix) }
+
+// Going from `before` to this took no grain from the heap but the one that was cemented, if any.
+spec fn Larva.is_a_step_from(self, before: Larva) -> Bool {
+  added = @case.stones.get(before.case.stones.size)
+  @case.stones.size + @heap.size == before.case.stones.size + before.heap.size
+    and (every one: Grain { @copies_of(one) == before.copies_of(one) })
+    and every mix: Char {
+      before.loose_of(mix) == @loose_of(mix) + if added?.grain.mix == mix { 1 } else { 0 }
+    }
+}
+
 // Ends the turn of a mix's handful, and moves the grain that fits best from the heap to the case.
 // Returns false if there's no fit.
 fn Larva.fill(edit self, mix: Char, fits: [Fit]) -> Bool {
   proved require every fit in fits { stays_below_mouth(@case.tube, fit.spot) }
-  claim every one: Grain { @copies_of(one) == (old self).copies_of(one) }
+  claim @is_a_step_from(old self)
   claim result == not fits.is_empty()
   claim if fits.is_empty() {
-    @case.stones == old @case.stones
+    identical(self, Larva { ..old self, next: @next })
   } else {
     @case.stones.size == (old @case.stones).size + 1 and any best in fits {
       (every fit in fits { best.slack <= fit.slack })
@@ -174,6 +208,10 @@ fn Larva.try_stretch(edit self, column: Int, stretch: Stretch) -> Bool {
   spec before = old self
   spec target = before.notch_at(column, stretch.mix)
   spec count = before.case.stones.size
+
+  // A handful with no fit only loses its turn.
+  claim @is_a_step_from(before)
+  claim if not result { identical(self, Larva { ..old self, next: @next }) }
 
   // What's cemented is one of the handful, seated in this notch, and there's room for it.
   claim @case.stones.size == if result { count + 1 } else { count }
@@ -217,6 +255,17 @@ fn Larva.work(edit self, column: Int) {
     Larva.try_stretch.calls.size == above.size and not Larva.try_stretch returned true
   }
 
+  // The larva only stops for the mix of the stretch whose turn it is.
+  claim if @empty_mix != old @empty_mix {
+    above.get(Larva.try_stretch.calls.size) is some(needed)
+      and @empty_mix == needed.mix
+      and @loose_of(needed.mix) == 0
+      and identical(@edge, old @edge)
+      and @case.stones.size == count
+  }
+
+  claim @is_a_step_from(old self)
+
   // What's cemented is from the mix of one of those stretches, and isn't centered above it.
   claim @case.stones.size <= count + 1
   claim if @case.stones.get(count) is some(added) {
@@ -228,8 +277,11 @@ fn Larva.work(edit self, column: Int) {
   bottom = @edge.heights[column]
   stretches = @stretches(column, bottom)
   var narrowest = Int.max_value()
-  for stretch in stretches {
-    width = @handful(stretch.mix).map(at => @heap[at].outline.bounds.width()).min() else {
+  for at, stretch in stretches {
+    invariant identical(self, Larva { ..old self, next: @next })
+    invariant Larva.try_stretch.calls.size == at and not Larva.try_stretch returned true
+
+    width = @handful(stretch.mix).map(held => @heap[held].outline.bounds.width()).min() else {
       @empty_mix = stretch.mix
       return
     }
@@ -241,12 +293,21 @@ fn Larva.work(edit self, column: Int) {
   // These grains would do no better a step to the side, and a large one has many such steps. Where
   // the chart changes, other grains might.
   for beside in @edge.columns_near(column, reach: narrowest / 8) {
+    invariant @edge.follows(@case.tube, @case.stones.map(stone => stone.place.here))
+
     if @stretches(beside, bottom) == stretches { @edge.seal(beside) }
   }
 }
 
 // Adds a new grain of a mix to the end of the heap.
 fn Larva.replace(edit self, mix: Char, source: Quarry) {
+  claim @heap.last() is some(added)
+    and @heap == old @heap + [added]
+    and @replacements == old @replacements + [added]
+    and source.allows(added)
+    and added.mix == mix
+    and added.number == @case.stones.size + (old @heap).size
+
   fresh = source.grain(mix, number: @case.stones.size + @heap.size)
   @replacements = proof_only(@replacements + [fresh])
   @heap.push(fresh)
@@ -288,6 +349,26 @@ pub fn build(
 
   var builder = Larva(on, copy heap, habits, smallest_grain, chart)
   while builder.empty_mix is none and builder.edge.deepest_notch() is some(column) {
+    invariant every one: Grain {
+      builder.copies_of(one)
+        == heap.count(loose => loose == one) + builder.replacements.count(loose => loose == one)
+    }
+
+    invariant builder.case.stones.size + builder.heap.size == heap.size + builder.replacements.size
+    invariant every at, fresh in builder.replacements {
+      source is some(pit) and pit.allows(fresh) and fresh.number == heap.size + at
+    }
+
+    invariant if source is not none {
+      every mix: Char {
+        builder.loose_of(mix) == heap.count(loose => loose.mix == mix)
+      }
+    }
+
+    invariant if builder.empty_mix is some(mix) {
+      not builder.has_finished() and builder.loose_of(mix) == 0
+    }
+
     count = builder.case.stones.size
     builder.work(column)
     if source is some(pit) and builder.case.stones.get(count) is some(added) {

@@ -263,7 +263,7 @@ test "with a source, pebbles fill a thin stripe and leave the heap as large as i
   }
 
   count = each(1, 4)
-  heap = source.heap_of(_ => count)
+  heap = source.heap_of([count, count])
   builder =
     build(cone(), heap, Habits { handful: 2, angles: 4 }, 3000, chart_of(". . . . o"), source)
   expect builder.has_finished() and builder.heap.size == heap.size

@@ -43,15 +43,20 @@ fn build(chosen: Options, plan: Design) -> Larva uses nothing {
     }
   }
 
+  // Unless the user counts out the grains, none of several mixes runs out.
+  claim if chosen.grains is none and plan.mixes.size > 1 {
+    every mix in plan.mixes { result.empty_mix != mix.symbol }
+  }
+
   on = chosen.to_tube()
   source = quarry_for(chosen, plan)
 
   // There's no telling how much of the tube each of several mixes will cover.
   is_replenished = chosen.grains is none and plan.mixes.size > 1
   heap = if chosen.grains is some(count) {
-    source.heap_of(_ => count)
+    source.heap_of(List.filled(plan.mixes.size, count))
   } else if is_replenished {
-    source.heap_of(mix => source.stock_of(mix, on.area(), chosen.handful))
+    source.heap_of(plan.mixes.map(mix => source.stock_of(mix, on.area(), chosen.handful)))
   } else {
     plan.mixes[0].heap_covering(on.area() * heap_percent / 100, chosen.seed)
   }

@@ -23,13 +23,19 @@ pub fn Quarry.grain(self, symbol: Char, number: Int) -> Grain {
   mix.grain(@seed, number)
 }
 
-// Returns a heap with `count` grains of each mix.
-pub fn Quarry.heap_of(self, count: pure fn(Gravel) -> Size) -> List<Grain> {
+// Returns a heap with this many grains of each mix.
+pub fn Quarry.heap_of(self, counts: [Size]) -> List<Grain> {
+  require counts.size == @mixes.size
   claim every at, made in result { @allows(made) and made.number == at }
+  claim every at, mix in @mixes {
+    if counts[at] > 0 {
+      any made in result { made.mix == mix.symbol }
+    }
+  }
 
   var heap = List<Grain>()
-  for mix in @mixes {
-    heap.append(mix.heap_of(count(mix), @seed, first: heap.size))
+  for at, mix in @mixes {
+    heap.append(mix.heap_of(counts[at], @seed, first: heap.size))
   }
 
   heap

@@ -11,7 +11,7 @@ fn sand_and_pebbles() -> Quarry {
 }
 
 test "a heap has each mix's own grains, and no number twice" {
-  heap = sand_and_pebbles().heap_of(mix => if mix.symbol == 's' { 2 } else { 3 })
+  heap = sand_and_pebbles().heap_of([2, 3])
   expect heap.map(made => made.mix) == ['s', 's', 'p', 'p', 'p']
   expect heap.map(made => made.number) == [0, 1, 2, 3, 4]
   for made in heap {
