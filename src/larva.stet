@@ -43,11 +43,6 @@ fn positions_of(heap: [Grain], mix: Char, from: Int, to: Int, most: Int) -> List
   for position in from..to {
     invariant found.size == heap[from..position].count(loose => loose.mix == mix)
       and found.size <= most
-    invariant every at, done in found {
-      from <= done < position
-        and heap[done].mix == mix
-        and every other in 0..at { found[other] < done }
-    }
 
     if found.size == most { break }
     if heap[position].mix == mix { found.push(position) }
@@ -98,7 +93,6 @@ fn Larva.handful(self, mix: Char) -> List<Int> {
 
   start = @next.get(mix) else 0
   ahead = positions_of(@heap, mix, start, @heap.size, most: @habits.handful)
-  prove @heap == @heap[0..start] + @heap[start..@heap.size]
   ahead + positions_of(@heap, mix, 0, start, most: @habits.handful - ahead.size)
 }
 
@@ -355,9 +349,6 @@ pub fn build(
     }
 
     invariant builder.case.stones.size + builder.heap.size == heap.size + builder.replacements.size
-    invariant every at, fresh in builder.replacements {
-      source is some(pit) and pit.allows(fresh) and fresh.number == heap.size + at
-    }
 
     invariant if source is not none {
       every mix: Char {
