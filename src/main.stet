@@ -15,6 +15,8 @@ import ./sheet
 const heap_percent = 110
 
 fn read_design(chosen: Options) -> Design {
+  claim if chosen.design is none { succeeds and result.mixes == [chosen.to_gravel()] }
+
   file = chosen.design else return Design.plain(chosen.to_gravel())
 
   // A byte that isn't UTF-8 makes a bad line, which can then be named.

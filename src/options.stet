@@ -102,8 +102,8 @@ pub fn Options.to_tube(self) -> Tube {
 }
 
 pub fn Options.to_gravel(self) -> Gravel {
-  claim if @sizes is some(given) { result.sizes == given.micrometers }
-  claim if @minerals is some(given) { result.minerals == given.kinds }
+  claim result.sizes == (@sizes else usual_sizes).micrometers
+  claim result.minerals == (@minerals else usual_minerals).kinds
 
   Gravel {
     sizes: (@sizes else usual_sizes).micrometers,
