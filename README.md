@@ -80,7 +80,7 @@ empty, and the summary names that mix.
 
 ## How sure it is
 **Checked as the program runs,** in exact arithmetic. Each grain that's made:
-- is convex, and its longest measure is from 80% to 100% of one of the chosen sizes.
+- is convex, and its longest measure is from 80% to 100% of one of its mix's sizes.
 
 Each grain that's cemented, in the case or in the mound of rejects:
 - has the outline that it had in the heap, turned and moved but not flipped. No distance between
@@ -93,25 +93,31 @@ It's proved that no grain gets by without meeting these. If one ever failed, the
 with a panic. That none does is only tested, and so is the starting rim's own shape and place.
 
 **Proved,** for any run that ends with a picture:
-- The larva gets the tube, handful, angles, sizes and minerals that the options hold, and every
-  grain has one of those minerals. Reading the options from the command line is only tested.
-- Each grain of the first heap ends up in the case or among the rejects, exactly once, and a mound
-  holds just the grains that it's given.
+- The larva gets the tube, handful, angles, mixes and chart that the options and the design hold,
+  and every grain has one of its own mix's minerals. Reading the command line and the design file
+  is only tested, and so is how many grains each mix starts with.
+- Each grain of the first heap, and each that's added to it, ends up in the case or among the
+  rejects, exactly once, and a mound holds just the grains that it's given.
+- Without `--grains`, none of several mixes runs out. That a lone mix doesn't is only tested.
 - A grain's copies across the seam lie one lap to either side. On a straight tube that's exact, and
   no two grains overlap however often the pattern is repeated. On a cone, each corner is turned
   about the fan's tip and rounded to 0.001 mm, trusting the library's sine and cosine. That a cone
   needs just one copy on each side is only tested.
-- The larva always works at the lowest notch in its record of the rim, until there's no notch or no
-  grain left. Each height in that record is that of the highest grain there, unless it's been closed.
-  Measuring a grain's top and a notch's depth, and how much of the rim is closed with a notch, are
-  only tested.
-- Each grain of the handful is tried in as many seats as there are angles. Of the seats that don't
-  stick out of the mouth, the one that's cemented has the best score, and is a seat of that same
-  grain. A notch is closed only if there's no such seat. Spreading the angles, finding a seat,
-  working out its score and measuring its height are only tested.
+- The larva always works at the lowest notch in its record of the rim, until there's no notch or
+  the mix that it needs is empty. Each height in that record is that of the highest grain there,
+  unless it's been closed. Measuring a grain's top and a notch's depth, and how much of the rim is
+  closed with a notch, are only tested.
+- The stretches above a point are the unbroken runs of the chart from that point's cell to the
+  mouth. The larva tries them in order, each with a handful of its own mix, and goes on to the next
+  only if that has no fit. A notch is closed only when they've all failed. Working out where a
+  notch is on the chart is only tested.
+- Each grain of a handful is tried in as many seats as there are angles. A seat is a fit if there's
+  room for it. The one that's cemented is a fit with the best score, and is a seat of that same
+  grain. Spreading the angles, finding a seat and working out its score are only tested. So is the
+  check for room: that it's below the mouth, with its center no higher than the stretch's top.
 
 The compiler also checks that building and drawing use no clock, chance or input, so nothing but the
-options goes into a picture.
+options and the design goes into a picture.
 
 **Only tested:** what's named above, the order of handfuls, ties, the summary, and all the drawing.
 - Finished posters are read back and audited with geometry of the tests' own. That looks for grains
@@ -119,6 +125,9 @@ options goes into a picture.
   or runs off the page. The lettering is measured in one wide font, DejaVu Serif.
 - The audit also lays the drawn grains down again in order, and checks that each went over the
   deepest notch. It excuses notches beside a grain that's near the mouth, which may have been closed.
+- With a design, the audit checks that each grain is from a stretch at or above its notch, isn't
+  centered above it, and didn't pass over one that had room to spare.
+- On the two mugs in designs/, most of the grains in every cell are of that cell's mix.
 - Scores are compared with a slow, plain version, and seats with a list of every place where the
   grain could rest.
 - The key's counts are compared with the grains that are drawn.
