@@ -1,7 +1,7 @@
 # Notes
 
 ## Open questions
-- The ticket on designs doesn't say how a mix is kept from running out, or what a modest heap is. Here each of several mixes starts with three handfuls, and every grain that's cemented is replaced. Keeping the heap that small has two costs. A mix whose larger sizes can't fit its stripe ends up offering only those, and the stripe fades. And very large pebbles, or dozens of mixes, get less than a full handful each. `--grains` avoids both. Would a larger heap be better?
+- The ticket on designs doesn't say how a mix is kept from running out, or what a modest heap is. Here each of several mixes starts with three handfuls, and every grain that's cemented is replaced. Keeping the heap that small has two costs. A mix whose larger sizes can't fit its stripe ends up offering only those, and the stripe fades. And very large pebbles, or dozens of mixes, get less than a full handful each. A large `--grains` avoids both. Would a larger heap be better?
 
 ## Rules that must always hold
 1. No two grains overlap, even across the seam where the pattern wraps around.
