@@ -126,6 +126,57 @@ pub fn Tube.has_in_reach(self, point: Point) -> Bool {
   x.abs() * in_trig_units(@flare().cos()) < y * in_trig_units(@flare().sin())
 }
 
+// The handle's strip is `width` wide, and half of it lies along each edge of the picture. `side` is
+// -1 for the left edge and 1 for the right. An outline is clear of that half if it's wholly inward
+// of it or wholly beyond the edge, though it may touch either line.
+pub spec fn Tube.is_clear_of_edge(self, spot: Outline, side: Int, width: Int) -> Bool {
+  widening = @mouth - @tail
+  if widening == 0 {
+    return (every corner in spot.corners { 2 * side * corner.x <= @tail - width })
+      or every corner in spot.corners { 2 * side * corner.x >= @tail }
+  }
+
+  // A cone's edge starts at the fan's tip, and leans by half the fan's angle. The line that it's on
+  // goes on behind the tip, where there's no strip.
+  angle = F64(widening) / F64(@length) / 2.0
+  cos = in_trig_units(angle.cos())
+  sin = in_trig_units(angle.sin())
+  tip = @tail * @length
+  (every corner in spot.corners {
+    2 * ((widening * corner.y + tip) * sin - side * widening * corner.x * cos)
+      >= width * widening * trig_unit
+  })
+    or (every corner in spot.corners {
+      (widening * corner.y + tip) * sin <= side * widening * corner.x * cos
+    })
+    or every corner in spot.corners {
+      (widening * corner.y + tip) * cos + side * widening * corner.x * sin <= 0
+    }
+}
+
+// Returns how far a point is inward from an edge of a cone's picture, and how far along that edge
+// from the tip. Both are multiplied by the widening and by `trig_unit`.
+fn Tube.from_edge(self, point: Point, side: Int) -> (i128, i128) {
+  (x, y) = @from_tip(point)
+  cos = in_trig_units((@flare() / 2.0).cos())
+  sin = in_trig_units((@flare() / 2.0).sin())
+  (y * sin - side * x * cos, y * cos + side * x * sin)
+}
+
+pub fn Tube.misses_edge(self, spot: Outline, side: Int, width: Int) -> Bool {
+  claim result == @is_clear_of_edge(spot, side, width)
+
+  if @mouth == @tail {
+    return spot.corners.all(corner => @tail - 2 * side * corner.x >= width)
+      or spot.corners.all(corner => @tail - 2 * side * corner.x <= 0)
+  }
+
+  micrometer = i128(@mouth - @tail) * trig_unit
+  spot.corners.all(corner => 2 * @from_edge(corner, side).0 >= width * micrometer)
+    or spot.corners.all(corner => @from_edge(corner, side).0 <= 0)
+    or spot.corners.all(corner => @from_edge(corner, side).1 <= 0)
+}
+
 // An outline on the tube, along with where it comes around again a lap earlier and a lap later.
 pub type Wrapped {
   pub readonly here: Outline,

@@ -70,3 +70,54 @@ test "the collar has no crack, even at the seam" {
 
   expect not outline.are_apart(collar[collar.size - 1].here, collar[0].later)
 }
+
+// Returns a sliver that lies square to an edge, between these two distances inward from it.
+fn Tube.sliver(self, side: Int, height: F64, outer: Int, inner: Int) -> Outline {
+  edge = @frame(F64(side) / 2.0, height)
+  corners = [(outer, 0.0), (inner, 0.0), (inner, 100.0)]
+  Outline(
+    corners.map(((inward, y)) => edge.to_flat(Vector { x: F64(-side * inward), y }).rounded())
+  )
+}
+
+test "an outline may touch the border of the handle's strip, but not cross it" {
+  side = each(-1, 1)
+  (outer, inner, is_clear) = each(
+    (2500, 6000, true),
+    (2499, 6000, false),
+    (1000, 2000, false),
+    (-3000, 3000, false),
+    (-3000, 1, false),
+    (-3000, 0, true),
+  )
+
+  spot = straight().sliver(side, 1000.0, outer, inner)
+  expect straight().misses_edge(spot, side, 5000) == is_clear
+  expect straight().misses_edge(spot, -side, 5000)
+}
+
+test "on any tube, the strip is as wide at every height, measured square to the edge" (
+  tail: Millimeters,
+  length: Millimeters,
+  widening: u16,
+  share: u8,
+  height: u8,
+) {
+  mouth = tail + Int(widening) % (widest_flare * length + 1)
+  on = Tube { tail: 1000 * tail, mouth: 1000 * mouth, length: 1000 * length }
+  half = max(1, on.tail / 4 * share / 255)
+  up = F64(on.length * height) / 255.0
+  for side in [-1, 1] {
+    expect on.misses_edge(on.sliver(side, up, half + 1, half + 200), side, 2 * half)
+    expect not on.misses_edge(on.sliver(side, up, half - 1, half + 200), side, 2 * half)
+    expect not on.misses_edge(on.sliver(side, up, -200, 1), side, 2 * half)
+    expect on.misses_edge(on.sliver(side, up, -200, -1), side, 2 * half)
+  }
+}
+
+test "the strip doesn't go on behind the fan's tip" {
+  // This tube's tip is 20 mm below its tail.
+  widest = Tube { tail: 40_000, mouth: 140_000, length: 50_000 }
+  side = each(-1, 1)
+  expect widest.misses_edge(widest.sliver(side, -45_000.0, -2000, 2000), side, 20_000)
+}
