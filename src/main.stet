@@ -4,8 +4,10 @@ import io
 import system
 import ./design { Design }
 import ./grain { Grain }
+import ./handle { Cleared }
 import ./larva { Larva }
 import ./options { Options }
+import ./outline { micrometers_per_mm }
 import ./pile
 import ./poster
 import ./quarry { Quarry }
@@ -27,8 +29,8 @@ fn quarry_for(chosen: Options, plan: Design) -> Quarry {
   Quarry { mixes: plan.mixes, seed: chosen.seed }
 }
 
-// Neither this nor `draw` can read a clock or draw on chance, so the options and the design decide
-// the picture.
+// This, `finish` and `draw` can't read a clock or draw on chance, so the options and the design
+// decide the picture.
 fn build(chosen: Options, plan: Design) -> Larva uses nothing {
   // The larva has the tube, the habits and the chart that were asked for.
   claim result.case.tube.tail == 1000 * chosen.tail
@@ -78,15 +80,20 @@ fn build(chosen: Options, plan: Design) -> Larva uses nothing {
   )
 }
 
-fn draw(builder: Larva, chosen: Options, plan: Design) -> Text uses nothing {
-  if chosen.wrap { return sheet.mug_wrap(builder.case) }
-  source = quarry_for(chosen, plan)
-  mound = pile.tip(builder.heap, source.smallest(), source.largest())
-  poster.draw(builder.case, mound, chosen.seed)
+fn finish(builder: Larva, chosen: Options) -> Cleared uses nothing {
+  handle.clear_strip(builder.case, chosen.handle * micrometers_per_mm)
 }
 
-fn summary(builder: Larva, chosen: Options) -> Text {
-  stones = builder.case.stones
+fn draw(builder: Larva, cleared: Cleared, chosen: Options, plan: Design) -> Text uses nothing {
+  if chosen.wrap { return sheet.mug_wrap(cleared.case) }
+  source = quarry_for(chosen, plan)
+  mound = pile.tip(builder.heap + cleared.picked_off, source.smallest(), source.largest())
+  poster.draw(cleared.case, mound, chosen.seed)
+}
+
+fn summary(builder: Larva, cleared: Cleared, chosen: Options) -> Text {
+  stones = cleared.case.stones
+  rejects = builder.heap.size + cleared.picked_off.size
   covered = 100 * stones.sum(stone => stone.place.here.area()) / builder.case.tube.area()
   warning = match builder.empty_mix {
     none => ""
@@ -94,7 +101,7 @@ fn summary(builder: Larva, chosen: Options) -> Text {
     some(_) => " (the heap ran out before the mouth)"
   }
 
-  "{stones.size} cemented, {builder.heap.size} rejected, {covered}% of the tube covered{warning}"
+  "{stones.size} cemented, {rejects} rejected, {covered}% of the tube covered{warning}"
 }
 
 fn main() -> u8 {
@@ -104,11 +111,12 @@ fn main() -> u8 {
   }
 
   builder = build(chosen, plan)
-  picture = draw(builder, chosen, plan)
+  cleared = finish(builder, chosen)
+  picture = draw(builder, cleared, chosen, plan)
   io.save_or_print(chosen.out?.path(), add => add(picture)) catch e {
     return io.report(1, "caddis: {e}")
   }
 
-  io.print_error("caddis: {summary(builder, chosen)}")
+  io.print_error("caddis: {summary(builder, cleared, chosen)}")
   0
 }

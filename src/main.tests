@@ -474,3 +474,60 @@ test "on the two mugs, most of the grains in every cell are of its own mix" {
   expect votes.size == columns.size * columns[0].size
   expect votes.filter((_, vote) => vote <= 0) == Map()
 }
+
+test "the summary counts the grains that are picked off for the handle as rejects" with scenarios {
+  set_time_limit(120s)
+  (arguments, summary) = each(
+    (
+      "--wrap --tail 250 --mouth 250 --length 95 --sizes 4,7,7,15 --seed 5 --handle 30",
+      "542 cemented, 169 rejected, 73% of the tube covered",
+    ),
+    ("--handle 25", "835 cemented, 251 rejected, 73% of the tube covered"),
+    (
+      "--tail 40 --mouth 100 --length 30 --sizes 3,5 --handle 20",
+      "185 cemented, 132 rejected, 55% of the tube covered",
+    ),
+    (
+      "--tail 120 --mouth 120 --length 50 --design design.txt --seed 2 --handle 16",
+      "504 cemented, 143 rejected, 71% of the tube covered",
+    ),
+    (
+      "--tail 250 --mouth 250 --length 95 --sizes 10 --grains 40 --handle 30",
+      "33 cemented, 7 rejected, 6% of the tube covered (the heap ran out before the mouth)",
+    ),
+    (
+      "--tail 60 --mouth 60 --length 40 --sizes 6 --seed 2 --handle 1",
+      "119 cemented, 51 rejected, 74% of the tube covered",
+    ),
+    ("--handle 0", "996 cemented, 90 rejected, 87% of the tube covered"),
+  )
+
+  with_tool(() => {
+    write_file("design.txt", ". 4,6 basalt\n# 4 quartz\n\n#.\n.#\n")
+    made = run_command("{arguments} --out case.svg")
+    expect made == CommandResult { exit_code: 0, stderr: "caddis: {summary}\n" }
+    expect read_file("case.svg") is some(svg) and svg.starts_with("<svg ")
+  })
+}
+
+test "a handle is whole millimeters, from 0 to half of the tail" with scenarios {
+  (arguments, is_allowed) = each(
+    ("--handle 80", true),
+    ("--handle 81", false),
+    ("--tail 61 --handle 30", true),
+    ("--tail 61 --handle 31", false),
+    ("--handle -1", false),
+    ("--handle 2.5", false),
+    ("--handle wide", false),
+    ("--handle=", false),
+    ("--handle {Int.max_value()}", false),
+    ("--handle", false),
+  )
+
+  with_tool(() => {
+    made = run_command("--grains 3 --out case.svg {arguments}")
+    expect made.exit_code == if is_allowed { 0 } else { 2 }
+    expect made.stdout == "" and made.stderr.contains("--handle") != is_allowed
+    expect (read_file("case.svg") is not none) == is_allowed
+  })
+}

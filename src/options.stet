@@ -77,8 +77,10 @@ pub data Options {
   length: Millimeters = 130,  // millimeters along the wall
   handful: Count = 8,         // grains to try in each notch
   angles: Count = 24,         // angles to try for each grain
+  handle: Size = 0,           // millimeters to leave bare across the seam, for a mug's handle
 }
-  where tail <= mouth, "--mouth can't be less than --tail",
+  where handle <= tail / 2, "--handle can't be more than half of --tail",
+    tail <= mouth, "--mouth can't be less than --tail",
     mouth - tail <= tube.widest_flare * length,
     "--mouth can't exceed --tail by more than twice --length",
     design is none or (sizes is none and minerals is none),

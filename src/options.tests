@@ -24,7 +24,7 @@ test "the defaults are those in README.md" {
     grains: none,
   }
 
-  expect usual.seed == 1
+  expect usual.seed == 1 and usual.handle == 0
   expect usual.to_tube() == Tube { tail: 160_000, mouth: 250_000, length: 130_000 }
   expect usual.to_habits() == Habits { handful: 8, angles: 24 }
   expect usual.to_gravel() == Gravel {
