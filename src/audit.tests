@@ -89,9 +89,9 @@ pub fn overlap(a: Polygon, b: Polygon) -> Bool {
   })
 }
 
-// This allows 25 micrometers, and 2 more since a copy across the seam is rounded.
-fn touch(a: Polygon, b: Polygon) -> Bool {
-  a.corners.any(it => b.distance_to(it) <= 27.0) or b.corners.any(it => a.distance_to(it) <= 27.0)
+// The usual gap is 25 micrometers, and 2 more since a copy across the seam is rounded.
+fn touch(a: Polygon, b: Polygon, gap: F64 = 27.0) -> Bool {
+  a.corners.any(it => b.distance_to(it) <= gap) or b.corners.any(it => a.distance_to(it) <= gap)
 }
 
 pub data Cone { tail: F64, mouth: F64, length: F64 }
@@ -122,15 +122,17 @@ fn Cone.beside(self, moved: Polygon, other: Polygon) -> Polygon {
   Polygon { number: moved.number, corners }
 }
 
-// The starting rim is made of 48 straight pieces, whose ends stand a little above the true curve.
-fn Cone.is_on_rim(self, grain: Polygon) -> Bool {
-  lowest = if @angle() == 0.0 {
+fn Cone.lowest(self, grain: Polygon) -> F64 {
+  if @angle() == 0.0 {
     grain.corners.map(spot => spot.y).min_by(y => y) else panic("a grain has corners")
   } else {
     grain.distance_to(@tip()) + @tip().y
   }
+}
 
-  lowest <= 27.0 + @tail * @angle() * (0.505 / 48.0).powi(2) / 2.0
+// The starting rim is made of 48 straight pieces, whose ends stand a little above the true curve.
+fn Cone.is_on_rim(self, grain: Polygon) -> Bool {
+  @lowest(grain) <= 27.0 + @tail * @angle() * (0.505 / 48.0).powi(2) / 2.0
 }
 
 // Returns the first rule that the drawn case breaks.
@@ -326,6 +328,35 @@ pub fn Cone.design_fault_in(self, drawn: [Polygon], pattern: Pattern, sizes: [In
   none
 }
 
+// Returns how far a grain reaches into a strip of this width that's centered on the seam. That's
+// negative if it stops short.
+fn Cone.depth_in_strip(self, grain: Polygon, width: F64) -> F64 {
+  seam = if @laps(grain.center()) < 0.0 { -0.5 } else { 0.5 }
+  across = grain.corners.map(spot => @seen_from(seam, spot).x).sorted_by(x => x)
+  width / 2.0 + min(across[across.size - 1], -across[0])
+}
+
+// Compares a case with what's `left` of it once a strip is cleared, and returns the first grain
+// that should have been picked off, or shouldn't have. `fault_in` finds those that float.
+pub fn Cone.strip_fault_in(self, whole: [Polygon], left: [Polygon], width: F64) -> Text? {
+  // A grain on a cone may be drawn twice, and each is rounded in its own way.
+  rounding = if @angle() == 0.0 { 0.0 } else { 1.0 }
+  var kept = List<Polygon>()
+  for grain in whole {
+    depth = @depth_in_strip(grain, width)
+    if left.any(it => it.number == grain.number) {
+      if depth > rounding { return "grain {grain.number} is in the strip" }
+      kept.push(grain)
+    } else if depth <= -rounding {
+      is_resting =
+        @lowest(grain) <= 23.0 or kept.any(it => touch(@beside(it, grain), grain, gap: 23.0))
+      if is_resting { return "grain {grain.number} should have stayed" }
+    }
+  }
+
+  if kept == left { none } else { "a grain was moved or added" }
+}
+
 // Returns what's between the first `start` and the next `end`.
 fn between(svg: Str, start: Str, end: Str) -> Str {
   (svg.cut_text(start).1 else panic("the poster has no {start}")).cut_text(end).0
@@ -480,4 +511,14 @@ test "the audit finds a grain of the wrong mix" {
   pattern = Pattern { rows: rows.words().map(row => "{row}"), sizes: [1300, 2000] }
   fault = tube.design_fault_in([block(0, -1500.0, 5.0)], pattern, pattern.sizes)
   expect (fault is none) == is_allowed
+}
+
+test "the audit finds a grain that's left in the strip, moved, or picked off for nothing" {
+  tube = Cone { tail: 8000.0, mouth: 8000.0, length: 2000.0 }
+  whole = [block(0, 2100.0, 5.0), block(1, -3001.0, 5.0), block(2, -2500.0, 910.0)]
+  expect tube.strip_fault_in(whole, whole[..1], 2000.0) is none
+  expect tube.strip_fault_in(whole, whole, 2000.0) == "grain 1 is in the strip"
+  expect tube.strip_fault_in(whole, [], 2000.0) == "grain 0 should have stayed"
+  expect tube.strip_fault_in(whole, whole[..2], 1000.0) == "grain 2 should have stayed"
+  expect tube.strip_fault_in(whole, [block(0, 2099.0, 5.0)], 2000.0) == "a grain was moved or added"
 }

@@ -81,7 +81,12 @@ test "the wrap has the same grains as the poster, in the same places" with scena
 
 test "the key, the captions and the summary count the grains that are drawn" with scenarios {
   // The second tube is too short for any grain, so its key has only rejects.
-  tube = each("--tail 30 --mouth 40 --length 12", "--tail 30 --mouth 30 --length 1")
+  tube = each(
+    "--tail 30 --mouth 40 --length 12",
+    "--tail 30 --mouth 30 --length 1",
+    "--tail 30 --mouth 40 --length 12 --handle 9",
+  )
+
   loose = grain.Gravel { sizes: [4000], minerals: [:slate, :quartz, :slate] }.heap_of(70, 9)
   with_tool(() => {
     made = run_command("{tube} --sizes 4 --minerals slate,quartz,slate --grains 70 --seed 9")
@@ -529,5 +534,87 @@ test "a handle is whole millimeters, from 0 to half of the tail" with scenarios 
     expect made.exit_code == if is_allowed { 0 } else { 2 }
     expect made.stdout == "" and made.stderr.contains("--handle") != is_allowed
     expect (read_file("case.svg") is not none) == is_allowed
+  })
+}
+
+// The tube and the handle are in millimeters. Compares the poster with the one that has no handle.
+fn audit_handle(tail: Int, mouth: Int, length: Int, width: Int, more: Str) {
+  arguments = "--tail {tail} --mouth {mouth} --length {length} {more}"
+  whole = run_command(arguments)
+  made = run_command("{arguments} --handle {width}")
+  cone = audit.Cone { tail: F64(tail * 1000), mouth: F64(mouth * 1000), length: F64(length * 1000) }
+  before = audit.grains_in(whole.stdout, "case")
+  left = audit.grains_in(made.stdout, "case")
+  expect cone.strip_fault_in(before, left, F64(width * 1000)) is none
+  expect cone.fault_in(left) is none and cone.layout_fault_in(made.stdout) is none
+
+  // What's picked off goes on the heap, after the other rejects.
+  picked_off = Set.of(before.map(it => it.number)).difference(Set.of(left.map(it => it.number)))
+  in_heap = audit.grains_in(made.stdout, "heap")
+  expect in_heap.map(it => it.number)
+    == audit.grains_in(whole.stdout, "heap").map(it => it.number) + picked_off.keys()
+  expect audit.Cone { tail: 1e9, mouth: 1e9, length: 1e9 }.fault_in(in_heap) is none
+  expect made.stderr.cut('%').1 == whole.stderr.cut('%').1
+}
+
+test "a handle clears its strip and keeps the rules, for any tube and gravel" (
+  seed: Int,
+  tail: Span,
+  length: Span,
+  widening: Percent,
+  shares: [Percent; 2],
+  grains: Percent,
+  width: Percent,
+) with scenarios {
+  set_time_limit(120s)
+  mouth = tail + min(2 * length, 10_000 - tail) * widening / 100
+  sizes = shares.map(share => "{F64(1000 + (tail * 250 - 1000) * share / 100) / 1000.0}").join(",")
+  more = "--seed={seed} --sizes {sizes} --grains {grains / 3} --handful 2 --angles 2"
+  with_tool(() => audit_handle(tail, mouth, length, max(1, tail / 2 * width / 100), more))
+}
+
+test "a full case with a handle keeps the rules" with scenarios {
+  set_time_limit(120s)
+  mouth = each(40, 60, 100)
+  width = each(1, 7, 20)
+  gravel = each("--sizes 3,4,10", "--design design.txt")
+  with_tool(() => {
+    write_file("design.txt", "a 4 slate\nb 3,10 quartz\n\nab\nba\n")
+    audit_handle(40, mouth, 30, width, "{gravel} --handful 3 --angles 4")
+  })
+}
+
+test "a handle takes the picked-off grains and their silk out of a wrap, and changes nothing else"
+    with scenarios {
+  with_tool(() => {
+    whole = run_command("{small} --wrap").stdout
+    expect run_command("{small} --wrap --handle 0").stdout == whole
+
+    made = run_command("{small} --wrap --handle 9").stdout
+    before = audit.grains_in(whole, "case")
+    left = audit.grains_in(made, "case")
+    expect 0 < left.size < before.size
+    expect left == audit.grains_in(run_command("{small} --handle 9").stdout, "case")
+
+    // A grain has a line of its own, and one path in each of the three groups of silk.
+    var expected = "", drawn = 0
+    for line in whole.lines() {
+      if line.contains("<polygon") {
+        if left.has(before[drawn]) { expected.add("{line}\n") }
+        drawn += 1
+      } else if line.starts_with("<g stroke=") {
+        paths = line.trim_suffix("</g>").split_text("<path").list()
+        expected.add(paths[0])
+        for at, path in paths[1..] {
+          if left.has(before[at]) { expected.add("<path{path}") }
+        }
+
+        expected.add("</g>\n")
+      } else {
+        expected.add("{line}\n")
+      }
+    }
+
+    expect made == expected
   })
 }
