@@ -22,6 +22,7 @@ pub type Case {
       and form.is_placing_of(stone.place.earlier, stone.place.here)
       and form.is_placing_of(stone.place.later, stone.place.here)
   }
+  claim every stone in @stones { stone.place == @tube.wrap(stone.place.here) }
   // No grain is so far around that it could meet another beyond those copies.
   claim every stone in @stones {
     every corner in stone.place.here.corners { @tube.is_within_a_lap(corner) }
@@ -59,7 +60,7 @@ fn misses(spot: Outline, other: Wrapped) -> Bool {
   are_apart(spot, other.here) and are_apart(spot, other.earlier) and are_apart(spot, other.later)
 }
 
-fn touches(spot: Outline, other: Wrapped) -> Bool {
+pub fn touches(spot: Outline, other: Wrapped) -> Bool {
   claim if result { rests_on(spot, other) }
 
   are_touching(spot, other.here)
@@ -73,6 +74,10 @@ pub fn Case.new(on: Tube) -> Case {
   Case { tube: on, collar: on.collar(), stones: [] }
 }
 
+fn Case.holds_up(self, spot: Outline) -> Bool {
+  @collar.any(piece => touches(spot, piece)) or @stones.any(stone => touches(spot, stone.place))
+}
+
 pub type Refusal = strays | is_misshapen | overlaps | floats
 
 // Adds a grain whose outline, turned and moved into place, is `spot`.
@@ -83,7 +88,10 @@ pub fn Case.cement(edit self, added: Grain, spot: Outline) {
       and @stones[..@stones.size - 1] == old @stones
       and @stones[@stones.size - 1].grain == added
       and @stones[@stones.size - 1].place.here == spot
+      and @stones[@stones.size - 1].place == @tube.wrap(spot)
   }
+
+  claim if fails Refusal.floats { not @holds_up(spot) }
 
   if not spot.corners.all(corner => @tube.has_in_reach(corner)) { fail Refusal.strays }
 
@@ -98,9 +106,7 @@ pub fn Case.cement(edit self, added: Grain, spot: Outline) {
     and @stones.all(stone => misses(spot, stone.place))
   if not is_clear { fail Refusal.overlaps }
 
-  is_resting =
-    @collar.any(piece => touches(spot, piece)) or @stones.any(stone => touches(spot, stone.place))
-  if not is_resting { fail Refusal.floats }
+  if not @holds_up(spot) { fail Refusal.floats }
 
   @stones.push(Stone { grain: added, place })
 }
@@ -109,6 +115,15 @@ pub fn Case.cement(edit self, added: Grain, spot: Outline) {
 pub fn Case.for_each_obstacle(self, visit: fn(Outline)) {
   for piece in @collar { piece.for_each_copy(visit) }
   for stone in @stones { stone.place.for_each_copy(visit) }
+}
+
+// Two grains that don't overlap can't be the same one in the same place.
+pub proof fn stones_differ(built: Case, at: Int, before: Int) {
+  require 0 <= before < at < built.stones.size
+  claim built.stones[before] != built.stones[at]
+
+  prove have_line_between(built.stones[at].place.here, built.stones[before].place.here)
+  prove built.stones[at].place.here.corners.has(built.stones[at].place.here.corners[0])
 }
 
 // On a straight tube, no two grains overlap however many times the pattern is repeated sideways.

@@ -81,6 +81,23 @@ fn build(chosen: Options, plan: Design) -> Larva uses nothing {
 }
 
 fn finish(builder: Larva, chosen: Options) -> Cleared uses nothing {
+  // The grains that are drawn are where the larva put them, outside the strip that was asked for.
+  claim result.case.tube == builder.case.tube
+  claim if chosen.handle == 0 { result.case == builder.case }
+  claim every stone in result.case.stones {
+    builder.case.stones.has(stone)
+      and if chosen.handle > 0 {
+        handle.is_outside_strip(result.case.tube, stone.place, 1000 * chosen.handle)
+      }
+  }
+
+  // Each grain is still either in the case or among the rejects.
+  claim every one: Grain {
+    result.case.stones.count(stone => stone.grain == one)
+        + (builder.heap + result.picked_off).count(loose => loose == one)
+      == builder.copies_of(one)
+  }
+
   handle.clear_strip(builder.case, chosen.handle * micrometers_per_mm)
 }
 
