@@ -41,6 +41,7 @@ fn positions_of(heap: [Grain], mix: Char, from: Int, to: Int, most: Int) -> List
 
   var found = List<Int>()
   for position in from..to {
+    // No grain of the mix has been skipped so far.
     invariant found.size == heap[from..position].count(loose => loose.mix == mix)
       and found.size <= most
 
