@@ -30,6 +30,7 @@ Build it with `stet build`, which writes tmp/main.
 | `--tail`, `--mouth` | 160, 250 | Millimeters around the narrow and wide ends, up to 10,000. The difference can be up to twice `--length` |
 | `--length` | 130 | Millimeters along the wall, up to 10,000 |
 | `--handful`, `--angles` | 8, 24 | How many grains to try in each notch, and at how many angles |
+| `--handle` | 0 | Whole millimeters to leave bare across the seam, up to half of `--tail` |
 
 Repeat a size or a mineral to get more of it. The snuggest fit is the one with the least average
 gap around the grain, in proportion to its size. A summary goes to standard error. The exit code is
@@ -78,6 +79,20 @@ a grain that's cemented is replaced. One that never fits stays there and takes u
 thin stripe only sizes that suit it. With `--grains`, the larva stops when it needs a mix that's
 empty, and the summary names that mix.
 
+## Room for the handle
+    # The CADDIS mug, with 30 mm left bare for its handle
+    tmp/main --wrap --tail 250 --mouth 250 --length 95 --design designs/caddis.txt \
+      --handle 30 --out caddis.svg
+
+Half of the strip lies along each edge of the case, and is as wide at the mouth as at the tail. The
+larva builds the same case as it would without `--handle`. Then each grain with any part in the
+strip is picked off, with its silk, and counted as a reject. No grain may float, so the few that are
+left resting on neither the collar nor an earlier grain come off too. Nothing is moved or filled in.
+
+The strip shows the dark ground. The collar still crosses it, and the silk of the grains beside it
+may reach in. Large grains leave a ragged edge, so more than the strip is bare. Clearing a very
+large case adds about a fifth to its time.
+
 ## How sure it is
 **Checked as the program runs,** in exact arithmetic. Each grain that's made:
 - is convex, and its longest measure is from 80% to 100% of one of its mix's sizes.
@@ -98,6 +113,10 @@ with a panic. That none does is only tested, and so is the starting rim's own sh
   is only tested, and so is how many grains each mix starts with.
 - Each grain of the first heap, and each that's added to it, ends up in the case or among the
   rejects, exactly once, and a mound holds just the grains that it's given.
+- With `--handle`, each grain that stays is exactly where the larva put it, and has no part inside
+  the strip. On a cone, that trusts the library's sine and cosine. A grain outside the strip stays
+  if it's found to touch the collar or an earlier grain that stays. That no touch is overlooked is
+  only tested. With a handle of 0, the case is left as it is.
 - Without `--grains`, none of several mixes runs out. That a lone mix doesn't is only tested.
 - A grain's copies across the seam lie one lap to either side. On a straight tube that's exact, and
   no two grains overlap however often the pattern is repeated. On a cone, each corner is turned
@@ -127,6 +146,9 @@ options and the design goes into a picture.
   deepest notch. It excuses notches beside a grain that's near the mouth, which may have been closed.
 - With a design, the audit checks that each grain is from a stretch at or above its notch, isn't
   centered above it, and didn't pass over one that had room to spare.
+- A poster with a handle is audited against the same one without, for grains that are in the strip,
+  moved, floating or picked off for nothing. A wrap has to be the same text, less the picked-off
+  grains and their silk.
 - On the two mugs in designs/, most of the grains in every cell are of that cell's mix.
 - Scores are compared with a slow, plain version, and seats with a list of every place where the
   grain could rest.

@@ -9,6 +9,10 @@ for name in bands caddis; do
   grep -E ' [0-9]{4} cemented, [0-9]{2,3} rejected, (8[5-9]|9[0-9])% of the tube covered$' summary
 done
 
+"$PROGRAM" --wrap --tail 250 --mouth 250 --length 95 --design "$designs/caddis.txt" \
+  --handle 30 --out caddis.svg 2> summary
+grep -F ' 5505 cemented, 862 rejected, 75% of the tube covered' summary
+
 # Every symbol, in cells that are far smaller than the grains, so each notch has many stretches.
 awk 'BEGIN {
   for (code = 33; code < 127; code++) printf "%c 6,13 slate,quartz\n", code

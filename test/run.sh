@@ -15,3 +15,7 @@ timeout 60 "$PROGRAM" --tail 10000 --mouth 10000 --length 400 --sizes 1,2500 --g
 
 # Pebbles that are tried on a deep bed of sand, on the usual tube.
 timeout 90 "$PROGRAM" --sizes 1,13 --grains 6000 > sand.svg
+
+# The widest handle on the largest tube, which puts over half of the grains on the heap.
+timeout 90 "$PROGRAM" --tail 10000 --mouth 10000 --length 10000 --sizes 100,300 --angles 6 \
+  --handle 5000 > handle.svg
