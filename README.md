@@ -94,51 +94,51 @@ may reach in. Large grains leave a ragged edge, so more than the strip is bare. 
 large case adds about a fifth to its time.
 
 ## How sure it is
-**Checked as the program runs,** in exact arithmetic. Each grain that's made:
-- is convex, and its longest measure is from 80% to 100% of one of its mix's sizes.
+The checks and proofs are about the case that's built. Reading the command line and the design file,
+drawing the picture and writing the summary are only tested. On a cone, the rules about the seam and
+the handle's strip trust the library's sine and cosine.
 
-Each grain that's cemented, in the case or in the mound of rejects:
-- has the outline that it had in the heap, turned and moved but not flipped. No distance between
-  two corners changes by more than 0.003 mm. Its copies across the seam match it as closely.
-- doesn't overlap the starting rim, an earlier grain, or their copies across the seam.
-- is within 0.025 mm of one of those.
-- has its corners less than a lap from the middle of the picture.
-
-It's proved that no grain gets by without meeting these. If one ever failed, the program would stop
-with a panic. That none does is only tested, and so is the starting rim's own shape and place.
+**Checked on every run,** in exact arithmetic. It's proved that no grain gets past these checks. If
+one failed, the program would stop with a panic and no picture. That this never happens is only
+tested, and so are the starting rim's own shape and place.
+- Every grain is convex, and its longest measure is from 80% to 100% of one of its mix's sizes.
+- A grain in the case or the drawn heap is only turned and moved, and never flipped. No distance
+  between two of its corners changes by more than 0.003 mm. Where it shows again across the seam,
+  that copy matches it as closely.
+- No grain overlaps the starting rim or another grain, even across the seam.
+- No grain floats. Each is within 0.025 mm of the starting rim or an earlier grain.
 
 **Proved,** for any run that ends with a picture:
-- The larva gets the tube, handful, angles, mixes and chart that the options and the design hold,
-  and every grain has one of its own mix's minerals. Reading the command line and the design file
-  is only tested, and so is how many grains each mix starts with.
-- Each grain of the first heap, and each that's added to it, ends up in the case or among the
-  rejects, exactly once, and a mound holds just the grains that it's given.
-- With `--handle`, each grain that stays is exactly where the larva put it, and has no part inside
-  the strip. On a cone, that trusts the library's sine and cosine. A grain outside the strip stays
-  if it's found to touch the collar or an earlier grain that stays. That no touch is overlooked is
-  only tested. With a handle of 0, the case is left as it is.
-- Without `--grains`, none of several mixes runs out. That a lone mix doesn't is only tested.
-- A grain's copies across the seam lie one lap to either side. On a straight tube that's exact, and
-  no two grains overlap however often the pattern is repeated. On a cone, each corner is turned
-  about the fan's tip and rounded to 0.001 mm, trusting the library's sine and cosine. That a cone
-  needs just one copy on each side is only tested.
-- The larva always works at the lowest notch in its record of the rim, until there's no notch or
-  the mix that it needs is empty. Each height in that record is that of the highest grain there,
-  unless it's been closed. Measuring a grain's top and a notch's depth, and how much of the rim is
-  closed with a notch, are only tested.
-- The stretches above a point are the unbroken runs of the chart from that point's cell to the
-  mouth. The larva tries them in order, each with a handful of its own mix, and goes on to the next
-  only if that has no fit. A notch is closed only when they've all failed. Working out where a
-  notch is on the chart is only tested.
-- Each grain of a handful is tried in as many seats as there are angles. A seat is a fit if there's
-  room for it. The one that's cemented is a fit with the best score, and is a seat of that same
-  grain. Spreading the angles, finding a seat and working out its score are only tested. So is the
-  check for room: that it's below the mouth, with its center no higher than the stretch's top.
+- The larva uses the tube, handful, angles and chart that were asked for, and every grain has one of
+  its own mix's minerals. How many grains each mix starts with, and how often each size and mineral
+  comes up, are only tested.
+- Every grain ends up in the case or among the rejects, exactly once.
+- Without `--grains`, no mix runs out. That's proved for two or more mixes, and only tested for one.
+  It doesn't promise a full case, since the grains that are left may not fit.
+- The pattern joins up at the seam: exactly on a straight tube, and to 0.001 mm on a cone. On a
+  straight tube, no grains overlap however often the pattern is repeated. On a cone, that's only
+  tested beyond one repeat to each side.
+- The larva always works at the deepest open notch, going by its measurements of the grains that it
+  has laid. It stops only when no notch is open, or a mix that it needs is empty. Measuring a
+  grain's top and a notch's depth is only tested.
+- The larva tries the chart's stretches in order, from the notch to the mouth, each with a handful
+  of its own mix. It goes on to the next only if nothing fits, and closes the notch only when all
+  have failed. Finding the notch on the chart, and how much of the rim is closed with it, are only
+  tested.
+- Each grain of a handful gets as many tries as `--angles` says, and of the tries that fit, the one
+  with the best score is cemented. What goes into that is only tested: spreading the angles, pushing
+  the grain into the notch, scoring its gaps, and checking that it's below the mouth, with its
+  center no higher than the stretch's top.
+- With `--handle`, no grain that stays has moved, or has any part inside the strip. With a handle of
+  0, the case is left as it is.
+- A grain outside the strip stays if it's found to touch the starting rim or an earlier grain that
+  stays. That no touch is overlooked, and that the strip is no wider than was asked, are only
+  tested.
 
 The compiler also checks that building and drawing use no clock, chance or input, so nothing but the
 options and the design goes into a picture.
 
-**Only tested:** what's named above, the order of handfuls, ties, the summary, and all the drawing.
+**Only tested:** what's named above, the order of handfuls, and ties.
 - Finished posters are read back and audited with geometry of the tests' own. That looks for grains
   that overlap, float, are missing, dented or the wrong size, and for a layout that isn't life size
   or runs off the page. The lettering is measured in one wide font, DejaVu Serif.
@@ -150,7 +150,7 @@ options and the design goes into a picture.
   moved, floating or picked off for nothing. A wrap has to be the same text, less the picked-off
   grains and their silk.
 - On the two mugs in designs/, most of the grains in every cell are of that cell's mix.
-- Scores are compared with a slow, plain version, and seats with a list of every place where the
-  grain could rest.
+- Scores are compared with a slow, plain version. Where a grain comes to rest is compared with a
+  list of every place where it could.
 - The key's counts are compared with the grains that are drawn.
-- A dozen mixes of sand and pebbles are timed.
+- A dozen mixes of sand and pebbles are timed, though none is in a design.
