@@ -50,3 +50,41 @@ those above are with up to four runs at once, except in the first row, which ran
    28%. The heap hasn't run out, but what's left in it doesn't fit. Should the summary say so?
 3. **`--design d.txt --out d.txt` replaces the design with the picture,** with no warning. Should
    that be refused?
+
+## 2027-01-07, a second look at the same code
+No new bug was found. The bug and the three questions above still stand.
+
+### What was tried
+- 3,000 random posters, half of them with specks and boulders that mostly end up as rejects. In the
+  drawn heap, no grain overlapped, floated or went missing. The key's totals and the percentage
+  agreed with the picture. Two runs took 45 and 75 s, on tubes 1 or 2 mm long and meters around.
+- For the other 1,500, changes that should make no difference: splitting the chart's cells, drawing
+  the case as a wrap, and giving a lone mix as `--sizes` and `--minerals`. None made any.
+- 297 of those posters, measured in Chromium. No lettering ran into other lettering or a drawing.
+  Four had parts beyond the dark background. The one that was looked at is 55 m wide, and Chromium
+  stops drawing the background at about 33 m.
+- The seam of 60 straight wraps. Every facet, marking and thread that crosses one edge goes on at
+  the other.
+- Charts of 3 million cells, a tube 1 m long and 20 mm around, the widest cones, and a heap of
+  25,000 rejects. On a mug of 34,000 grains, `--handle` added about what README.md says.
+- Designs cut short, replaced during a run, in UTF-16, or with odd line endings or misplaced blank
+  lines. One that's cut just after a row, or inside the first, is still a valid design.
+- Odd file names, named pipes, closed or full output streams, and a limit on file size. A save that
+  fails, or a run that's killed while it builds, leaves the old picture as it was.
+
+### For the owner to decide
+1. **A chart made from a dithered picture is slow.** A checkerboard of `. 2.5,3 basalt` and
+   `# 2.5,3 quartz`, with 1,122 rows of 2,953 cells, is a gray at 300 dots an inch on the README's
+   mug. It takes 137 s for 6,222 grains, where 16 rows of 42 take 10 s for 6,080. A chart that large
+   with solid shapes is no slower than a small one. This isn't counted as a bug, since the ticket
+   has the larva try every stretch in turn. Should README.md say that thin rows cost time?
+2. **A band can be missing altogether, with no warning.** With `. 3,4 basalt` and `o 13 garnet`, and
+   a chart of one row of `o` above 15 of `.`, the README's mug gets no garnet at all. The pebbles
+   are larger than README.md advises, but it only warns of ragged cells and of sizes that never fit.
+   The summary says `3299 cemented, 48 rejected, 81% of the tube covered`, and a wrap has no key to
+   show it. Should the summary name a mix that was never cemented?
+3. **A mistyped folder in `--out` is only reported once the case is built,** which can be minutes
+   later, and that work is lost. Should it be checked first?
+4. **Sand in the heap stands in thin spires when a mix has boulders.** To see it, make a poster of
+   the README's mug with `--handle 100`, mixes `. 1.5 quartz` and `o 60 garnet`, and five rows of `.`
+   above one of `o`. No rule is broken, but it doesn't look like a heap.
