@@ -618,3 +618,19 @@ test "a handle takes the picked-off grains and their silk out of a wrap, and cha
     expect made == expected
   })
 }
+
+const checks = ". 4 basalt\n# 4 quartz\n\n.#\n"
+
+test "the picture isn't saved over its design" with scenarios {
+  with_tool(() => {
+    write_file("mine.txt", checks)
+    arguments = "--tail 60 --mouth 60 --length 30 --design mine.txt"
+    refused = run_command("{arguments} --out ./mine.txt")
+    expect refused.exit_code == 2 and refused.stdout == "" and refused.stderr.contains("--out")
+    expect read_file("mine.txt") == checks
+
+    summary = "caddis: 216 cemented, 48 rejected, 84% of the tube covered\n"
+    expect run_command("{arguments} --out case.svg")
+      == CommandResult { exit_code: 0, stderr: summary }
+  })
+}
