@@ -1,4 +1,5 @@
 // These tests run the real main on a simulated machine.
+import file_details
 import server/scenarios { CommandResult, read_file, run_command, write_file }
 import ./audit
 import ./grain
@@ -632,5 +633,66 @@ test "the picture isn't saved over its design" with scenarios {
     summary = "caddis: 216 cemented, 48 rejected, 84% of the tube covered\n"
     expect run_command("{arguments} --out case.svg")
       == CommandResult { exit_code: 0, stderr: summary }
+  })
+}
+
+type Alias = in_this_folder | down_and_up | symbolic_link | hard_link | through_linked_folder
+type Aliases = List<Alias> where it.size <= 4
+
+// Returns another name for a file in the working folder. Its new links start with `prefix`.
+fn other_name(file: Str, aliases: Aliases, prefix: Str) -> Text {
+  var name = "{file}"
+  for at, alias in aliases {
+    link = "{prefix}{at}"
+    match alias {
+      :in_this_folder => name = "./{name}"
+      :down_and_up => {
+        io.make_folders("./{link}")
+        name = "{link}/../{name}"
+      }
+      :symbolic_link => {
+        file_details.make_symlink(system.any_path(name), "./{link}")
+        name = link
+      }
+      :hard_link => {
+        file_details.make_hard_link("./{file}", "./{link}")
+        name = link
+      }
+      :through_linked_folder => {
+        file_details.make_symlink(".", "./{link}")
+        name = "{link}/{name}"
+      }
+    }
+  }
+
+  name
+}
+
+// Returns each name in the working folder, and what's in those that are files.
+fn working_folder() -> List<(Text, Text?)> {
+  io.list(".").map(entry => {
+    (entry.name, if entry.stat.kind is :file { read_file(entry.name) } else { none })
+  })
+}
+
+test "no run changes its design, however it and --out are named" (
+  for_design: Aliases,
+  for_out: Aliases,
+) with scenarios {
+  target = each("mine.txt", "twin.txt")
+  with_tool(() => {
+    write_file("mine.txt", checks)
+    write_file("twin.txt", checks)
+    arguments = "--tail 16 --mouth 16 --length 4 --design {other_name("mine.txt", for_design, "d")}"
+    out = other_name(target, for_out, "o")
+    before = working_folder()
+    made = run_command("{arguments} --out {out}")
+    if target == "mine.txt" {
+      expect made.exit_code == 2 and made.stdout == "" and made.stderr.contains("--out")
+      expect working_folder() == before
+    } else {
+      expect made.exit_code == 0 and read_file("mine.txt") == checks
+      expect io.read_text(system.any_path(out)) == run_command(arguments).stdout
+    }
   })
 }
