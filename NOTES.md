@@ -15,6 +15,7 @@
 9. Without `--grains`, no mix runs out.
 10. No part of any grain in the case lies inside the handle's strip.
 11. Every grain in the case is exactly where it would be without `--handle`, and looks the same.
+12. No run changes its own design file, and a refused run creates or changes no file.
 
 ## Other rules
 - A mouth as wide as the tail is allowed, and nothing limits the work that the options may ask for.
@@ -37,3 +38,4 @@
 - `--handle` is from 0 to half of `--tail`, rounded down. Half of the strip lies along each edge of the case, measured square to that edge. On a cone it runs all the way from the tail's curve to the mouth's.
 - Once the case is built, each grain with any part inside the strip is picked off, with its silk. So is each grain that then breaks rule 2, even if it touches a later grain, and no other. Touching the strip's border isn't being inside it.
 - Picked-off grains count as rejects, and go on the heap after the others, in the order that they were cemented. They don't change whether a mix ran out. A poster's page is laid out around that larger heap.
+- Printing the picture into the design's own file, as with `>> design.txt`, is refused like an `--out` that names it. A terminal or a pipe may be both the design and the output.

@@ -58,7 +58,8 @@ A design file has mixes, a blank line, and a chart:
 
 A mix is a symbol, which is one printable ASCII character, and then sizes and minerals as the options
 take them. A mix that the chart doesn't use is checked, and then ignored. The first bad line is
-refused by its number.
+refused by its number. So that the design can't be lost, an `--out` that leads to its own file is
+refused too, by any spelling or link.
 
 The chart covers the tube as the picture shows it, with its top row at the mouth. Rows share the
 length equally, and columns share the way around, so they widen on a cone. A point on a boundary

@@ -25,6 +25,17 @@ fn read_design(chosen: Options) -> Design {
   design.read(io.read(file.path()).utf8_lossy(), chosen.tail)
 }
 
+// The picture would go into the design's own file. A terminal or a pipe loses nothing if it's both
+// read and written, so it doesn't count.
+fn would_overwrite_design(chosen: Options) -> Bool {
+  file = chosen.design else return false
+  if io.stat(file.path())?.kind != :file { return false }
+
+  // A path that's invalid leads to no file, and saving says what's wrong with it.
+  out: Path = chosen.out?.path() else "/dev/stdout"
+  io.is_same_file(file.path(), out) catch io.Error { reason: :invalid, .. } { false }
+}
+
 fn quarry_for(chosen: Options, plan: Design) -> Quarry {
   Quarry { mixes: plan.mixes, seed: chosen.seed }
 }
@@ -122,9 +133,18 @@ fn summary(builder: Larva, cleared: Cleared, chosen: Options) -> Text {
 }
 
 fn main() -> u8 {
+  // No file is touched until it's known that the picture won't go into the design.
+  claim before io.save_or_print(_, _) { would_overwrite_design returned false }
+  claim never uses files except [files.read, io.save_or_print]
+
   chosen = cli.read<Options>("caddis") catch e { return cli.report(e) }
   plan = read_design(chosen) catch e {
     return io.report(2, "caddis: --design: {system.unquoted_line("{e}")}")
+  }
+
+  is_refused = would_overwrite_design(chosen) catch e { return io.report(1, "caddis: {e}") }
+  if is_refused {
+    return io.report(2, "caddis: the picture would overwrite the design, so choose another --out")
   }
 
   builder = build(chosen, plan)

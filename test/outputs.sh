@@ -1,0 +1,26 @@
+#!/bin/sh
+# Runs the built program, $PROGRAM, with the streams and pipes that a simulated machine lacks.
+set -eu
+printf '. 4 basalt\n# 4 quartz\n\n.#\n' > mine.txt
+cp mine.txt twin.txt
+
+run() { timeout 60 "$PROGRAM" --tail 60 --mouth 60 --length 30 "$@"; }
+run --design mine.txt > picture.svg
+
+# A stream that's redirected to the design's file is another name for it.
+refuse() {
+  code=0
+  run "$@" 2> message || code=$?
+  [ "$code" = 2 ] && grep -q -e --out message && cmp mine.txt twin.txt
+}
+
+refuse --design mine.txt >> mine.txt
+refuse --design mine.txt --out /dev/stdout >> mine.txt
+refuse --design /dev/stdin --out mine.txt < mine.txt
+
+# One named pipe can bring the design, and then take the picture.
+mkfifo pipe
+timeout 60 sh -c 'cat mine.txt > pipe && cat pipe > piped.svg' &
+run --design pipe --out pipe
+wait "$!"
+cmp picture.svg piped.svg
