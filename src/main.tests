@@ -696,3 +696,14 @@ test "no run changes its design, however it and --out are named" (
     }
   })
 }
+
+// This takes minutes to build, so a test that waits for it runs out of time.
+const huge = "--wrap --tail 250 --mouth 250 --length 95 --sizes 1"
+
+test "a missing folder is reported before the case is built" with scenarios {
+  with_tool(() => {
+    message = "caddis: \"nofolder/mug.svg\": no such file or folder\n"
+    expect run_command("{huge} --out nofolder/mug.svg")
+      == CommandResult { exit_code: 1, stderr: message }
+  })
+}
