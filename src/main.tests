@@ -707,3 +707,44 @@ test "a missing folder is reported before the case is built" with scenarios {
       == CommandResult { exit_code: 1, stderr: message }
   })
 }
+
+type Name = absent | a_file | a_folder | to_absent | to_a_file | to_a_folder | here
+type Names = List<Name> where 1 <= it.size <= 3
+
+test "--out gets the picture, or else the reason that it can't comes before the case is built" (
+  names: Names,
+  ends_in_slash: Bool,
+) with scenarios {
+  path = names.map(name => if name is :here { "." } else { name.name }).join("/")
+  out = if ends_in_slash { "{path}/" } else { path }
+  with_tool(() => {
+    write_file("a_file", "old")
+    io.make_folders("a_folder")
+    file_details.make_symlink("absent", "to_absent")
+    file_details.make_symlink("a_file", "to_a_file")
+    file_details.make_symlink("a_folder", "to_a_folder")
+    before = working_folder()
+    made = run_command("{small} --grains 2 --out {out}")
+    if made.exit_code == 0 {
+      expect io.read_text(system.any_path(out)) == run_command("{small} --grains 2").stdout
+      expect (io.list_names(".") + io.list_names("a_folder")).all(name => not name.starts_with("."))
+      return
+    }
+
+    refused = run_command("{huge} --out {out}")
+    expect refused == made and working_folder() == before
+
+    // The message is the one that saving gives.
+    var message = ""
+    io.save_or_print(system.any_path(out), add => add("new")) catch e { message = "caddis: {e}\n" }
+    expect refused == CommandResult { exit_code: 1, stderr: message }
+  })
+}
+
+test "a bad option or design is reported before an --out that can't be saved" with scenarios {
+  arguments = each("--angles 0", "--design absent.txt", "--design design.txt --tail 15")
+  with_tool(() => {
+    write_file("design.txt", checks)
+    expect run_command("{arguments} --out nofolder/a.svg").exit_code == 2
+  })
+}
