@@ -34,7 +34,8 @@ Build it with `stet build`, which writes tmp/main.
 
 Repeat a size or a mineral to get more of it. The snuggest fit is the one with the least average
 gap around the grain, in proportion to its size. A summary goes to standard error. The exit code is
-2 for a bad option or design, 1 if the picture can't be saved, and 102 if memory runs out.
+2 for a bad option or design, 1 if the picture can't be saved, and 102 if memory runs out. If the
+folder of `--out` is missing, or `--out` is itself a folder, that's reported before the case is built.
 
 The usual poster has about 1,000 grains and takes under 2 seconds. One with 12,000 takes 15, and one
 with 67,000 takes 2 minutes. Beyond that, the time grows with the square of the number of grains.

@@ -36,6 +36,18 @@ fn would_overwrite_design(chosen: Options) -> Bool {
   io.is_same_file(file.path(), out) catch io.Error { reason: :invalid, .. } { false }
 }
 
+type Abandoned {}
+
+// Fails just as saving would if there's no folder for `out`, or it's a folder itself. To find out,
+// this starts a save and abandons it, which leaves nothing behind.
+fn try_saving(out: Path) {
+  // What's there already isn't opened twice, since that would end a named pipe's output. If it
+  // can't be looked at, the save says why.
+  found = io.stat(out) catch _ { none }
+  if found is some(there) and there.kind is not :folder { return }
+  io.save_or_print(out, _ => fail Abandoned {}) catch Abandoned(_) {}
+}
+
 fn quarry_for(chosen: Options, plan: Design) -> Quarry {
   Quarry { mixes: plan.mixes, seed: chosen.seed }
 }
@@ -145,6 +157,10 @@ fn main() -> u8 {
   is_refused = would_overwrite_design(chosen) catch e { return io.report(1, "caddis: {e}") }
   if is_refused {
     return io.report(2, "caddis: the picture would overwrite the design, so choose another --out")
+  }
+
+  if chosen.out is some(file) {
+    try_saving(file.path()) catch e { return io.report(1, "caddis: {e}") }
   }
 
   builder = build(chosen, plan)

@@ -24,3 +24,14 @@ timeout 60 sh -c 'cat mine.txt > pipe && cat pipe > piped.svg' &
 run --design pipe --out pipe
 wait "$!"
 cmp picture.svg piped.svg
+
+# The check of --out before the build mustn't disturb a pipe or a device.
+run --design mine.txt --out /dev/stdout | cmp - picture.svg
+run --design mine.txt --out /dev/null
+
+# This case would take hours to build.
+for out in nofolder/a.svg mine.txt/a.svg .; do
+  code=0
+  timeout 60 "$PROGRAM" --tail 900 --mouth 900 --length 900 --sizes 1 --out "$out" || code=$?
+  [ "$code" = 1 ]
+done
