@@ -748,3 +748,27 @@ test "a bad option or design is reported before an --out that can't be saved" wi
     expect run_command("{arguments} --out nofolder/a.svg").exit_code == 2
   })
 }
+
+test "the summary names each mix of the chart that has no grain in the case" with scenarios {
+  set_time_limit(120s)
+  (file, arguments, summary): (Text, Str, Str) = each(
+    (
+      ". 3,4 basalt\no 13 garnet\n\no\n{".\n".repeat(15)}",
+      "--wrap --tail 80 --mouth 80 --length 95",
+      "1051 cemented, 46 rejected, 82% of the tube covered (no grain of mix o is in the case)",
+    ),
+    (
+      "x 3 quartz\nz 5 pyrite\no 20 garnet\n. 3,4 basalt\n\noooooooooo\n"
+        + "..........\n".repeat(7)
+        + "x.........\n".repeat(2),
+      "--tail 80 --mouth 80 --length 40 --handle 40",
+      "202 cemented, 297 rejected, 36% of the tube covered (no grain of mix x is in the case) (no grain of mix o is in the case)",
+    ),
+  )
+
+  with_tool(() => {
+    made = run_design(file, "--out case.svg {arguments}")
+    expect made == CommandResult { exit_code: 0, stderr: "caddis: {summary}\n" }
+    expect read_file("case.svg") is some(svg) and svg.starts_with("<svg ")
+  })
+}
