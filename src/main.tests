@@ -1,5 +1,6 @@
 // These tests run the real main on a simulated machine.
 import file_details
+import random
 import server/scenarios { CommandResult, read_file, run_command, write_file }
 import ./audit
 import ./grain
@@ -770,5 +771,53 @@ test "the summary names each mix of the chart that has no grain in the case" wit
     made = run_design(file, "--out case.svg {arguments}")
     expect made == CommandResult { exit_code: 0, stderr: "caddis: {summary}\n" }
     expect read_file("case.svg") is some(svg) and svg.starts_with("<svg ")
+  })
+}
+
+// Returns the summary's warnings, which follow its figures.
+fn warnings_in(made: CommandResult) -> Text {
+  "{made.stderr.cut_text("% of the tube covered").1 else panic("there's no summary")}"
+}
+
+type Strip = Int where 0 <= it <= 14
+
+test "the summary's warnings agree with the picture, for any chart" (
+  seed: Int,
+  cells: [u8; 36],
+  width: Side,
+  height: Side,
+  length: Length,
+  widening: Percent,
+  grains: Percent?,
+  strip: Strip,
+  is_wrap: Bool,
+) with scenarios {
+  set_time_limit(120s)
+  var defined: List<Int> = [0, 1, 2, 3], rng = random.new(seed)
+  rng.shuffle(edit defined)
+  mixes = defined.map(mix => "{mix} {mix_sizes[mix] / 1000} slate,garnet\n").join("")
+  rows = cells[..width * height].chunks(width).map(row => row.map(cell => "{cell % 4}").join(""))
+  mouth = 28 + 2 * length * widening / 100
+  count = if grains is some(each_mix) { "--grains {each_mix / 4}" } else { "" }
+  arguments = "--tail 28 --mouth {mouth} --length {length} --seed={seed} --handful 2 --angles 2"
+    + " {count} {if is_wrap { "--wrap" } else { "" }}"
+  with_tool(() => {
+    made = run_design("{mixes}\n{rows.join("\n")}", "{arguments} --handle {strip}")
+    expect made.exit_code == 0
+    if made.stderr.contains("ran out") {
+      expect defined.any(mix => warnings_in(made) == " (mix {mix} ran out before the mouth)\n")
+      return
+    }
+
+    in_case = audit.grains_in(made.stdout, "case")
+    var expected = ""
+    for mix in defined {
+      is_used = rows.any(row => row.contains("{mix}"))
+      if is_used and not in_case.any(it => it.has_size(mix_sizes[mix])) {
+        expected.add(" (no grain of mix {mix} is in the case)")
+      }
+    }
+
+    expect warnings_in(made) == "{expected}\n"
   })
 }
