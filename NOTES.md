@@ -16,6 +16,7 @@
 10. No part of any grain in the case lies inside the handle's strip.
 11. Every grain in the case is exactly where it would be without `--handle`, and looks the same.
 12. No run changes its own design file, and a refused run creates or changes no file.
+13. Unless something ran out, the summary names just those mixes of the chart that have no grain in the case.
 
 ## Other rules
 - A mouth as wide as the tail is allowed, and nothing limits the work that the options may ask for.
@@ -39,3 +40,4 @@
 - Once the case is built, each grain with any part inside the strip is picked off, with its silk. So is each grain that then breaks rule 2, even if it touches a later grain, and no other. Touching the strip's border isn't being inside it.
 - Picked-off grains count as rejects, and go on the heap after the others, in the order that they were cemented. They don't change whether a mix ran out. A poster's page is laid out around that larger heap.
 - Printing the picture into the design's own file, as with `>> design.txt`, is refused like an `--out` that names it. A terminal or a pipe may be both the design and the output.
+- Without `--design` there's no chart, so the summary names no mix, even if the case is empty.

@@ -81,6 +81,10 @@ a grain that's cemented is replaced. One that never fits stays there and takes u
 thin stripe only sizes that suit it. With `--grains`, the larva stops when it needs a mix that's
 empty, and the summary names that mix.
 
+If nothing ran out, the summary names each mix of the chart that has no grain in the case as it's
+drawn, in the design's order: `(no grain of mix o is in the case)`. Either its grains never fit, or
+they all came off for the handle.
+
 ## Room for the handle
     # The CADDIS mug, with 30 mm left bare for its handle
     tmp/main --wrap --tail 250 --mouth 250 --length 95 --design designs/caddis.txt \

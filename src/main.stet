@@ -131,17 +131,29 @@ fn draw(builder: Larva, cleared: Cleared, chosen: Options, plan: Design) -> Text
   poster.draw(cleared.case, mound, chosen.seed)
 }
 
-fn summary(builder: Larva, cleared: Cleared, chosen: Options) -> Text {
+fn warnings(builder: Larva, cleared: Cleared, chosen: Options, plan: Design) -> List<Text> {
+  // Only a design gives its mixes names.
+  has_design = chosen.design is not none
+  if builder.empty_mix is some(mix) {
+    return ["{if has_design { "mix {mix}" } else { "the heap" }} ran out before the mouth"]
+  }
+
+  var found = List<Text>()
+  for mix in plan.mixes {
+    if has_design and not cleared.case.stones.any(stone => stone.grain.mix == mix.symbol) {
+      found.push("no grain of mix {mix.symbol} is in the case")
+    }
+  }
+
+  found
+}
+
+fn summary(builder: Larva, cleared: Cleared, chosen: Options, plan: Design) -> Text {
   stones = cleared.case.stones
   rejects = builder.heap.size + cleared.picked_off.size
   covered = 100 * stones.sum(stone => stone.place.here.area()) / builder.case.tube.area()
-  warning = match builder.empty_mix {
-    none => ""
-    some(mix) if chosen.design is not none => " (mix {mix} ran out before the mouth)"
-    some(_) => " (the heap ran out before the mouth)"
-  }
-
-  "{stones.size} cemented, {rejects} rejected, {covered}% of the tube covered{warning}"
+  ending = warnings(builder, cleared, chosen, plan).map(warning => " ({warning})").join("")
+  "{stones.size} cemented, {rejects} rejected, {covered}% of the tube covered{ending}"
 }
 
 fn main() -> u8 {
@@ -170,6 +182,6 @@ fn main() -> u8 {
     return io.report(1, "caddis: {e}")
   }
 
-  io.print_error("caddis: {summary(builder, cleared, chosen)}")
+  io.print_error("caddis: {summary(builder, cleared, chosen, plan)}")
   0
 }
