@@ -821,3 +821,32 @@ test "the summary's warnings agree with the picture, for any chart" (
     expect warnings_in(made) == "{expected}\n"
   })
 }
+
+const mostly_bare = " (over half of the tube is bare, since the grains that were left did not fit)"
+
+test "the summary says why a case is mostly bare" with scenarios {
+  (arguments, summary) = each(
+    (
+      "--tail 250 --mouth 250 --length 25 --sizes 3,40",
+      "14 cemented, 7 rejected, 28% of the tube covered",
+    ),
+    (
+      "--design design.txt --tail 120 --mouth 120 --length 15",
+      "147 cemented, 25 rejected, 30% of the tube covered (no grain of mix o is in the case)",
+    ),
+  )
+
+  with_tool(() => {
+    write_file("design.txt", "o 30 garnet\n. 3 quartz\n\no\no\n.\n")
+    made = run_command("{arguments} --out case.svg")
+    expect made == CommandResult { exit_code: 0, stderr: "caddis: {summary}{mostly_bare}\n" }
+    expect read_file("case.svg") is some(svg) and svg.starts_with("<svg ")
+  })
+}
+
+test "the help doesn't promise that the grains reach the mouth" with scenarios {
+  with_tool(() => {
+    help = run_command("--help").stdout.words().list().join(" ")
+    expect help.contains("may not fit") and not help.contains("reach the mouth")
+  })
+}
