@@ -779,6 +779,14 @@ fn warnings_in(made: CommandResult) -> Text {
   "{made.stderr.cut_text("% of the tube covered").1 else panic("there's no summary")}"
 }
 
+const mostly_bare = " (over half of the tube is bare, since the grains that were left did not fit)"
+
+// Returns the warning that a run with no handle should end with, going by its own percentage.
+fn bareness_of(whole: CommandResult) -> Str {
+  percent = whole.stderr.cut('%').0.words().last()?.to_int() else panic("there's no percentage")
+  if percent < 50 { mostly_bare } else { "" }
+}
+
 type Strip = Int where 0 <= it <= 14
 
 test "the summary's warnings agree with the picture, for any chart" (
@@ -818,11 +826,10 @@ test "the summary's warnings agree with the picture, for any chart" (
       }
     }
 
+    expected.add(bareness_of(run_command("--design design.txt {arguments}")))
     expect warnings_in(made) == "{expected}\n"
   })
 }
-
-const mostly_bare = " (over half of the tube is bare, since the grains that were left did not fit)"
 
 test "the summary says why a case is mostly bare" with scenarios {
   (arguments, summary) = each(
@@ -841,6 +848,35 @@ test "the summary says why a case is mostly bare" with scenarios {
     made = run_command("{arguments} --out case.svg")
     expect made == CommandResult { exit_code: 0, stderr: "caddis: {summary}{mostly_bare}\n" }
     expect read_file("case.svg") is some(svg) and svg.starts_with("<svg ")
+  })
+}
+
+test "with no design, the summary's only warnings are for an empty heap or a mostly bare case" (
+  seed: Int,
+  length: Length,
+  grains: Percent?,
+  strip: Strip,
+) with scenarios {
+  count = if grains is some(in_heap) { "--grains {in_heap / 4}" } else { "" }
+  arguments = "--tail 28 --mouth 28 --length {length} --sizes 7 --seed={seed} --angles 2 {count}"
+  with_tool(() => {
+    whole = run_command(arguments)
+    expected = if whole.stderr.contains("ran out") {
+      " (the heap ran out before the mouth)"
+    } else {
+      bareness_of(whole)
+    }
+
+    expect warnings_in(run_command("{arguments} --handle {strip}")) == "{expected}\n"
+  })
+}
+
+test "a case is mostly bare at 49%, and not at 50%" with scenarios {
+  (seed, ending) =
+    each((41, "49% of the tube covered{mostly_bare}"), (3, "50% of the tube covered"))
+  with_tool(() => {
+    expect run_command("--tail 16 --mouth 16 --length 4 --sizes 4 --seed {seed}").stderr
+      == "caddis: 5 cemented, 6 rejected, {ending}\n"
   })
 }
 
