@@ -37,6 +37,11 @@ gap around the grain, in proportion to its size. A summary goes to standard erro
 2 for a bad option or design, 1 if the picture can't be saved, and 102 if memory runs out. If the
 folder of `--out` is missing, or `--out` is itself a folder, that's reported before the case is built.
 
+Grains that are large for the tube's length can leave much of it bare. If the larva's case covers
+under 50% of the tube, before any strip is cleared for a handle, and nothing ran out, the summary
+ends with `(over half of the tube is bare, since the grains that were left did not fit)`. The
+picture is still made. For a fuller case, choose smaller sizes.
+
 The usual poster has about 1,000 grains and takes under 2 seconds. One with 12,000 takes 15, and one
 with 67,000 takes 2 minutes. Beyond that, the time grows with the square of the number of grains.
 

@@ -2,6 +2,7 @@
 import cli
 import io
 import system
+import ./casing { Case }
 import ./design { Design }
 import ./grain { Grain }
 import ./handle { Cleared }
@@ -131,6 +132,11 @@ fn draw(builder: Larva, cleared: Cleared, chosen: Options, plan: Design) -> Text
   poster.draw(cleared.case, mound, chosen.seed)
 }
 
+// This is rounded down.
+fn percent_covered(built: Case) -> Int {
+  100 * built.stones.sum(stone => stone.place.here.area()) / built.tube.area()
+}
+
 fn warnings(builder: Larva, cleared: Cleared, chosen: Options, plan: Design) -> List<Text> {
   // Only a design gives its mixes names.
   has_design = chosen.design is not none
@@ -145,15 +151,20 @@ fn warnings(builder: Larva, cleared: Cleared, chosen: Options, plan: Design) -> 
     }
   }
 
+  // What's left bare for the handle doesn't count.
+  if percent_covered(builder.case) < 50 {
+    found.push("over half of the tube is bare, since the grains that were left did not fit")
+  }
+
   found
 }
 
 fn summary(builder: Larva, cleared: Cleared, chosen: Options, plan: Design) -> Text {
-  stones = cleared.case.stones
+  cemented = cleared.case.stones.size
   rejects = builder.heap.size + cleared.picked_off.size
-  covered = 100 * stones.sum(stone => stone.place.here.area()) / builder.case.tube.area()
+  covered = percent_covered(cleared.case)
   ending = warnings(builder, cleared, chosen, plan).map(warning => " ({warning})").join("")
-  "{stones.size} cemented, {rejects} rejected, {covered}% of the tube covered{ending}"
+  "{cemented} cemented, {rejects} rejected, {covered}% of the tube covered{ending}"
 }
 
 fn main() -> u8 {

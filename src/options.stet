@@ -71,7 +71,7 @@ pub data Options {
   // what the grains are made of (quartz,granite,sandstone,jasper,olivine,slate by default)
   minerals: Minerals?,
   design: cli.File?,          // lay several mixes by the chart in this file, in place of those two
-  grains: Size?,              // grains of each mix, or else there are enough to reach the mouth
+  grains: Size?,              // grains of each mix, or else none runs out, though they may not fit
   tail: Millimeters = 160,    // millimeters around the narrow end
   mouth: Millimeters = 250,   // millimeters around the wide end
   length: Millimeters = 130,  // millimeters along the wall
