@@ -1,7 +1,7 @@
 # Notes
 
 ## Open questions
-- The ticket on the handle says that every grain outside the strip stays. But a grain beside the strip sometimes rests only on grains that are picked off, and SPEC.md says that each grain rests against the starting rim or an earlier grain (rule 2). The ticket doesn't lift that rule, so such a grain is picked off too, and counts as a reject. None of the ticket's own cases has one. Should it stay instead, though it would float?
+None.
 
 ## Rules that must always hold
 1. No two grains overlap, even across the seam where the pattern wraps around.

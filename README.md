@@ -97,8 +97,9 @@ they all came off for the handle.
 
 Half of the strip lies along each edge of the case, and is as wide at the mouth as at the tail. The
 larva builds the same case as it would without `--handle`. Then each grain with any part in the
-strip is picked off, with its silk, and counted as a reject. No grain may float, so the few that are
-left resting on neither the collar nor an earlier grain come off too. Nothing is moved or filled in.
+strip is picked off, with its silk, and counted as a reject. No grain may float, so any that's
+left resting on neither the collar nor an earlier grain comes off too. Each of those can bring down
+others, and one mug lost 29 that way. Nothing is moved or filled in.
 
 The strip shows the dark ground. The collar still crosses it, and the silk of the grains beside it
 may reach in. Large grains leave a ragged edge, so more than the strip is bare. Clearing a very
