@@ -98,7 +98,8 @@ pub fn Notch.new(built: Case, view: Frame, widest: F64) -> Notch {
     local = view.to_local(middle.times(0.5))
     margin = reach + F64(bounds.width() + bounds.height()) / 2.0
     if local.x.abs() < margin and local.y > -margin {
-      neighbors.push(Zone(Shape.of(obstacle).mapped(corner => view.to_local(corner))))
+      corners = obstacle.corners.map(corner => view.to_local(Vector.of(corner)))
+      neighbors.push(Zone(Shape { corners }))
     }
   })
 
@@ -115,11 +116,19 @@ fn Notch.neighbors_near(self, low: Vector, high: Vector) -> List<read Zone> {
   near
 }
 
-// Returns the part of a line where a grain's center may go, which is above the bottom of the notch
-// and at most `half_width` to either side.
-fn within_window(start: Vector, step: Vector, half_width: F64) -> Span? {
+// Where a grain's center may go. It holds the origin, and reaches `half_width` to either side.
+data Window { half_width: F64, bottom: F64, top: F64 }
+
+// Returns the part of a line that's in the window.
+fn Window.part_of(self, start: Vector, step: Vector) -> Span? {
   var from = 0.0, to = 1.0
-  limits = [(start.y, step.y), (half_width - start.x, -step.x), (half_width + start.x, step.x)]
+  limits = [
+    (start.y - @bottom, step.y),
+    (@half_width - start.x, -step.x),
+    (@half_width + start.x, step.x),
+    (@top - start.y, -step.y),
+  ]
+
   for (room, rate) in limits {
     if room < 0.0 and room + rate < 0.0 { return none }
     if rate > 0.0 { from = max(from, -room / rate) }
@@ -138,12 +147,12 @@ fn escape(blocked: [Span], start: F64) -> [F64; 2] {
 }
 
 // Returns the point in the window that's nearest the origin, on a zone's edge and inside no zone.
-fn nearest_free_point(zones: [Zone], half_width: F64) -> Vector {
+fn nearest_free_point(zones: [Zone], window: Window) -> Vector? {
   var nearest: Vector? = none, least = F64.infinity(), blocked = List<Span>()
   for owner, zone in zones {
     for at, start in zone.shape.corners {
       step = zone.shape.edge(at)
-      allowed = within_window(start, step, half_width) else continue
+      allowed = window.part_of(start, step) else continue
       ideal = (-start.dot(step) / step.dot(step)).clamp(allowed.from, allowed.to)
       if start.plus(step.times(ideal)).length() >= least { continue }
 
@@ -162,7 +171,7 @@ fn nearest_free_point(zones: [Zone], half_width: F64) -> Vector {
     }
   }
 
-  nearest else panic("a grain that's lowered straight into a notch lands on something")
+  nearest
 }
 
 // The sum of two shapes has the edges of both. This returns how far a point is inside those that
@@ -200,31 +209,34 @@ fn worst_hit(neighbors: [read Zone], flipped: Zone, center: Vector) -> Int? {
   worst
 }
 
-// Returns where the center of a grain comes to rest. The grain is centered on the origin.
+// Returns the place in the window that's nearest the origin, where a grain's center can be without
+// its hitting any of the others. `flipped` is the grain turned upside down.
 //
-// A pebble may be over hundreds of specks, and only a few of them hold it up. So this seats it
-// among just the neighbors that it has hit so far, until it hits no other.
-fn Notch.seat(self, turned: Shape) -> Vector {
-  var inner_radius = F64.infinity()
-  for at, corner in turned.corners {
-    inner_radius = min(inner_radius, corner.cross(turned.edge(at)) / turned.edge(at).length())
+// A pebble may be over hundreds of specks, and only a few of them hold it up. So this places it
+// among just those that it has hit so far, until it hits no other.
+fn settle(flipped: Zone, take others: List<read Zone>, window: Window) -> Vector? {
+  var zones = List<Zone>(), center = Vector { x: 0.0, y: 0.0 }
+  while worst_hit(others, flipped, center) is some(at) {
+    zones.push(Zone(minkowski_sum(others.swap_remove(at).shape, flipped.shape)))
+    center = try nearest_free_point(zones, window)
   }
 
+  center
+}
+
+// Returns where the center of a grain comes to rest. The grain is centered on the origin.
+fn Notch.seat(self, turned: Shape) -> Vector {
+  inner_radius = turned.inner_radius()
   flipped = Zone(turned.mapped(corner => corner.times(-1.0 - clearance / inner_radius)))
   half_width = (flipped.high.x - flipped.low.x) / 2.0
-  var others = @neighbors_near(
+  others = @neighbors_near(
     Vector { x: -half_width, y: 0.0 }.minus(flipped.high),
     Vector { x: half_width, y: F64.infinity() }.minus(flipped.low),
   )
 
   // The bottom of a notch is on a grain or the collar, so there's always a first hit.
-  var zones = List<Zone>(), center = Vector { x: 0.0, y: 0.0 }
-  while worst_hit(others, flipped, center) is some(at) {
-    zones.push(Zone(minkowski_sum(others.swap_remove(at).shape, flipped.shape)))
-    center = nearest_free_point(zones, half_width)
-  }
-
-  center
+  settle(flipped, others, Window { half_width, bottom: 0.0, top: F64.infinity() })
+    else panic("a grain that's lowered straight into a notch lands on something")
 }
 
 // Returns the outline of a grain that's turned by this fraction of a full turn, and then pushed as

@@ -76,3 +76,13 @@ pub fn Shape.diameter(self) -> F64 {
 
   longest
 }
+
+// Returns the distance to the nearest edge from the origin, which is inside.
+pub fn Shape.inner_radius(self) -> F64 {
+  var least = F64.infinity()
+  for at, corner in @corners {
+    least = min(least, corner.cross(@edge(at)) / @edge(at).length())
+  }
+
+  least
+}
