@@ -81,6 +81,11 @@ cells of caddis.txt are about 6 mm each way on its mug, and its letters and thei
 and 3 mm grains. With grains as large as a cell the letters are ragged, and at one and a half times
 they run together. On a cone, go by the width of the cells nearest the tail.
 
+Stripes of pebbles in sand take up to about twice as long as their chart in sand alone. Very thin
+rows cost time, since the larva goes through each stretch that's too low for its grains. On the mug,
+a checkerboard of 1,122 rows of 3 mm grains takes half as long again as one of 16 rows, and rows
+that thin cost more with pebbles.
+
 Without `--grains`, no mix runs out. Each of several mixes has up to three handfuls in the heap, and
 a grain that's cemented is replaced. One that never fits stays there and takes up a place, so give a
 thin stripe only sizes that suit it. With `--grains`, the larva stops when it needs a mix that's
@@ -137,10 +142,11 @@ tested, and so are the starting rim's own shape and place.
   of its own mix. It goes on to the next only if nothing fits, and closes the notch only when all
   have failed. Finding the notch on the chart, and how much of the rim is closed with it, are only
   tested.
-- Each grain of a handful gets as many tries as `--angles` says, and of the tries that fit, the one
-  with the best score is cemented. What goes into that is only tested: spreading the angles, pushing
-  the grain into the notch, scoring its gaps, and checking that it's below the mouth, with its
-  center no higher than the stretch's top.
+- Each grain of a handful gets as many tries as `--angles` says, unless it's found to be too large
+  for the room that's left. Of the tries that fit, the one with the best score is cemented. What goes
+  into that is only tested: that a grain that's found too large would fit at no angle, spreading the
+  angles, pushing the grain into the notch, scoring its gaps, and checking that it's below the mouth,
+  with its center no higher than the stretch's top.
 - With `--handle`, no grain that stays has moved, or has any part inside the strip. With a handle of
   0, the case is left as it is.
 - A grain outside the strip stays if it's found to touch the starting rim or an earlier grain that
@@ -165,4 +171,7 @@ options and the design goes into a picture.
 - Scores are compared with a slow, plain version. Where a grain comes to rest is compared with a
   list of every place where it could.
 - The key's counts are compared with the grains that are drawn.
-- A dozen mixes of sand and pebbles are timed, though none is in a design.
+- The fits in a notch are compared with those from seating every grain at every angle, and no grain
+  is found too large for a seat that it has just the room for.
+- A dozen mixes of sand and pebbles are timed. So are eleven designs of them, each against its chart
+  in sand alone. slow/stripes.sh, which the gate doesn't run, does that for a mug of 20,000 grains.

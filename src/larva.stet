@@ -113,10 +113,21 @@ fn Larva.stretches(self, column: Int, height: Int) -> List<Stretch> {
 // A center that's exactly at a stretch's top can be measured this many micrometers too high.
 const float_error = 1e-6
 
+fn top_of(on: Tube, chart: Chart, stretch: Stretch) -> F64 {
+  F64(stretch.to * on.length) / F64(chart.row_count())
+}
+
 // The seat doesn't stick out of the mouth, and its center is no higher than the stretch's top.
 fn has_room(on: Tube, chart: Chart, stretch: Stretch, spot: Outline) -> Bool {
-  top = F64(stretch.to * on.length) / F64(chart.row_count())
+  top = top_of(on, chart, stretch)
   stays_below_mouth(on, spot) and on.height_of(Shape.of(spot).center()) <= top + float_error
+}
+
+// The grain is so large that there's room for it at no angle. Seating a pebble on sand is slow, and
+// a thin stripe asks for it at every notch.
+fn Larva.is_too_large(self, heap_index: Int, target: Notch, stretch: Stretch) -> Bool {
+  top = top_of(@case.tube, @chart, stretch)
+  target.shuts_out(@heap[heap_index].outline, top, mouth: F64(@case.tube.length))
 }
 
 // Tries each grain of the stretch's handful at each angle, and keeps those that there's room for.
@@ -129,17 +140,27 @@ fn Larva.try_handful(self, target: Notch, stretch: Stretch) -> List<Fit> {
       and fit.slack == target.slack(fit.spot)
   }
 
-  // No other seat is left out.
+  // No other seat is left out, unless its grain was found to be too large.
   claim every at in @handful(stretch.mix) {
     every spot in target.seats(@heap[at].outline, @habits.angles) {
-      if has_room(@case.tube, @chart, stretch, spot) {
+      if has_room(@case.tube, @chart, stretch, spot) and not @is_too_large(at, target, stretch) {
         any fit in result { fit.spot == spot }
       }
     }
   }
 
   var fits = List<Fit>()
-  for heap_index in @handful(stretch.mix) {
+  held = @handful(stretch.mix)
+  for done, heap_index in held {
+    invariant every at in held[..done] {
+      every spot in target.seats(@heap[at].outline, @habits.angles) {
+        if has_room(@case.tube, @chart, stretch, spot) and not @is_too_large(at, target, stretch) {
+          any fit in fits { fit.spot == spot }
+        }
+      }
+    }
+
+    if @is_too_large(heap_index, target, stretch) { continue }
     for spot in target.seats(@heap[heap_index].outline, @habits.angles) {
       if has_room(@case.tube, @chart, stretch, spot) {
         fits.push(Fit { heap_index, spot, slack: target.slack(spot) })
@@ -219,10 +240,12 @@ fn Larva.try_stretch(edit self, column: Int, stretch: Stretch) -> Bool {
       }
   }
 
-  // If any of them has a seat with room, then one is cemented, and no such seat is snugger.
+  // If any that wasn't found too large has a seat with room, then one is cemented, and no such seat
+  // is snugger.
   claim every at in before.handful(stretch.mix) {
     every spot in target.seats(before.heap[at].outline, @habits.angles) {
-      if has_room(@case.tube, @chart, stretch, spot) {
+      if has_room(@case.tube, @chart, stretch, spot)
+          and not before.is_too_large(at, target, stretch) {
         @case.stones.get(count) is some(added)
           and target.slack(added.place.here) <= target.slack(spot)
       }

@@ -271,3 +271,32 @@ test "with a source, pebbles fill a thin stripe and leave the heap as large as i
   numbers = builder.cemented() + builder.heap.map(it => it.number)
   expect numbers.sorted() == List.filled_by(numbers.size, number => number)
 }
+
+type Rows = Int where 1 <= it <= 12
+
+// The plain way is to seat every grain at every angle, and then see which there's room for.
+test "no fit is lost by passing over the grains that are too large" (seed: Int, rows: Rows) {
+  set_time_limit(120s)
+  on = Tube { tail: 28_000, mouth: each(28_000, 52_000), length: 12_000 }
+  source = Quarry {
+    mixes: [
+      Gravel { symbol: 'o', sizes: [4000, 7000], minerals: Mineral.all },
+      Gravel { symbol: '.', sizes: [2000], minerals: Mineral.all },
+    ],
+    seed,
+  }
+
+  stripes = chart_of(List.filled_by(rows, row => ["o.", "..", "oo"][row % 3]).join(" "))
+  var builder =
+    Larva(on, source.heap_of([20, 100]), Habits { handful: 2, angles: 4 }, 2000, stripes)
+  while builder.empty_mix is none and builder.edge.deepest_notch() is some(column) {
+    for stretch in builder.stretches(column, builder.edge.heights[column]).first_items(2) {
+      target = builder.notch_at(column, stretch.mix)
+      spots = builder.handful(stretch.mix).flat_map(at => target.seats(builder.heap[at].outline, 4))
+      expect builder.try_handful(target, stretch).map(fit => fit.spot)
+        == spots.filter(spot => has_room(on, stripes, stretch, spot))
+    }
+
+    builder.work(column)
+  }
+}

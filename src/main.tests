@@ -324,6 +324,11 @@ test "a design's case is saved, and the summary names a mix that ran out" with s
       "% of the tube covered",
     ),
     (
+      ". 2 quartz\no 13 garnet\n\n{".\no\n".repeat(4)}",
+      "--wrap --tail 80 --mouth 80 --length 40",
+      " 1089 cemented, 33 rejected, 86% of the tube covered",
+    ),
+    (
       "\\ 4 quartz\n\n\\\n",
       "--grains 0",
       " 0 cemented, 0 rejected, 0% of the tube covered (mix \\ ran out before the mouth)",

@@ -85,8 +85,8 @@ fn minkowski_sum(a: Shape, b: Shape) -> Shape {
 // A gap that's longer than this counts as open water, however long it is.
 fn feeler_length(grain_width: F64) -> F64 { 0.3 * grain_width }
 
-// The grains around a notch, as seen from the bottom of it.
-pub type Notch { view: Frame, neighbors: List<Zone> }
+// The grains around a notch, as seen from the bottom of it, which is `height` up the tube.
+pub type Notch { view: Frame, height: F64, neighbors: List<Zone> }
 
 // `widest` is the longest distance across any grain that will be tried here.
 pub fn Notch.new(built: Case, view: Frame, widest: F64) -> Notch {
@@ -103,7 +103,7 @@ pub fn Notch.new(built: Case, view: Frame, widest: F64) -> Notch {
     }
   })
 
-  Notch { view, neighbors }
+  Notch { view, height: built.tube.height_of(view.origin), neighbors }
 }
 
 // Returns the neighbors that may reach into the box between these corners.
@@ -116,7 +116,7 @@ fn Notch.neighbors_near(self, low: Vector, high: Vector) -> List<read Zone> {
   near
 }
 
-// Where a grain's center may go. It holds the origin, and reaches `half_width` to either side.
+// Where a grain's center may go, which is at most `half_width` to either side of the origin.
 data Window { half_width: F64, bottom: F64, top: F64 }
 
 // Returns the part of a line that's in the window.
@@ -254,6 +254,39 @@ pub fn Notch.seats(self, loose: Outline, angles: Int) -> List<Outline> {
   claim result.size == angles
 
   List.filled_by(angles, angle => @push_in(loose, F64(angle) / F64(angles)))
+}
+
+// Rounding a grain's corners moves its center by far less than this many micrometers.
+const rounding_margin = 25.0
+
+// The corners of a polygon that nearly fills a circle of radius 1.
+const disc_corners: List<Vector> = List.filled_by(16, at => Vector.toward(tau * F64(at) / 16.0))
+
+// Returns true only if, at any angle, the grain's seat would have its center higher than `top`, or
+// a corner higher than `mouth`. This costs about as much as one angle.
+//
+// However it's turned, the grain covers a disc around its center. So it's shut out if there's no
+// place for that disc, as far to the side as any seat can be, and as high as it may be.
+pub fn Notch.shuts_out(self, loose: Outline, top: F64, mouth: F64) -> Bool {
+  // Most notches have so much room above them that it isn't worth looking.
+  if min(top, mouth) - @height > F64(loose.bounds.width() + loose.bounds.height()) { return false }
+
+  body = Shape.of(loose)
+  radius = body.inner_radius()
+  half_width = (1.0 + clearance / radius) * body.diameter() / 2.0
+  headroom = min(top, mouth - radius) - @height + rounding_margin
+
+  // The disc starts as high as it may be, where it often hits nothing, with the window below it.
+  lift = Vector { x: 0.0, y: headroom }
+  flipped = Zone(Shape { corners: disc_corners.map(it => it.times(radius).minus(lift)) })
+
+  // Leaving out a neighbor can only let the disc in, and those that are buried seldom matter.
+  others = @neighbors_near(
+    Vector { x: -half_width - radius, y: -radius / 6.0 },
+    Vector { x: half_width + radius, y: headroom + radius },
+  )
+
+  settle(flipped, others, Window { half_width, bottom: -headroom, top: 0.0 }) is none
 }
 
 const feelers_per_edge = 3

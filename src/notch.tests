@@ -117,3 +117,39 @@ test "a grain at the very side of a notch feels a speck at the end of its reach"
   expect gap < plain.average_gap(seated, plain.obstacles_in(Case(straight()))) - 0.002
   expect (F64(notch.slack(seated)) / 1e6 - gap).abs() < 1e-5
 }
+
+test "a grain is shut out if the disc inside it is too high, or would pass the mouth" {
+  // The square can only sit on the blocks, with its center 6 mm up and its top 8 mm up.
+  notch = slot(each(0.0, 0.5))
+  square = block(0, 0, 2000, 2000)
+  expect notch.shuts_out(square, top: 5000.0, mouth: 50_000.0)
+  expect notch.shuts_out(square, top: 50_000.0, mouth: 7000.0)
+  expect not notch.shuts_out(square, top: 6008.0, mouth: 8008.0)
+
+  // This one drops into the slot, if it's turned.
+  expect not notch.shuts_out(block(0, 0, 2000, 1000), top: 2008.0, mouth: 4008.0)
+}
+
+// Each seat is given just the room that it needs, which is as hard as the test can be.
+test "a grain isn't shut out of a seat that it has" (seed: Int, turns: [u8; 40]) {
+  set_time_limit(120s)
+  scale = each(1, 500)
+  cone = Tube { tail: 20_000 * scale, mouth: each(20_000, 120_000) * scale, length: 50_000 * scale }
+  sizes = [1000, 1000, 1000, 2000, 5000].map(size => size * scale)
+  var built = Case(cone), edge = Rim(cone, 1000 * scale)
+  for at, loose in Gravel { sizes, minerals: Mineral.all }.heap_of(turns.size, seed) {
+    bottom = edge.frame((Int(turns[at]) % 31 - 15).floor_mod(edge.heights.size))
+    notch = Notch(built, bottom, Shape.of(loose.outline).diameter())
+    spots = notch.seats(loose.outline, 12)
+    for spot in spots {
+      top = cone.height_of(Shape.of(spot).center())
+      heights = spot.corners.map(corner => cone.height_of(Vector.of(corner)))
+      mouth = heights.max_by(height => height) else panic("a grain has corners")
+      expect not notch.shuts_out(loose.outline, top, mouth)
+    }
+
+    spot = spots[Int(turns[at]) % spots.size]
+    built.cement(loose, spot)
+    edge.raise(spot)
+  }
+}

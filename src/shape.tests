@@ -12,3 +12,8 @@ test "a quarter turn goes counterclockwise" {
   turned = triangle().mapped(corner => corner.turned(Vector.toward(90.0.to_radians())))
   expect turned.rounded().corners[1] == Point { x: -10, y: 100 }
 }
+
+test "the inner radius reaches the nearest edge" {
+  corners = [(-3.0, -2.0), (5.0, -2.0), (5.0, 4.0), (-3.0, 4.0)]
+  expect Shape { corners: corners.map(((x, y)) => Vector { x, y }) }.inner_radius() == 2.0
+}
