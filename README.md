@@ -153,6 +153,10 @@ tested, and so are the starting rim's own shape and place.
   stays. That no touch is overlooked, and that the strip is no wider than was asked, are only
   tested.
 
+It's also proved that nothing is saved until the design and the output have been compared, and that
+the program has no other way to change a file. That the comparison sees through every spelling and
+link is only tested, and so is the early check of `--out`'s folder.
+
 The compiler also checks that building and drawing use no clock, chance or input, so nothing but the
 options and the design goes into a picture.
 
@@ -170,7 +174,8 @@ options and the design goes into a picture.
 - On the two mugs in designs/, most of the grains in every cell are of that cell's mix.
 - Scores are compared with a slow, plain version. Where a grain comes to rest is compared with a
   list of every place where it could.
-- The key's counts are compared with the grains that are drawn.
+- The key's counts, and the mixes that the summary calls missing, are compared with the grains that
+  are drawn. Its warning of a bare case is compared with the percentage of a run with no handle.
 - The fits in a notch are compared with those from seating every grain at every angle, and no grain
   is found too large for a seat that it has just the room for.
 - A dozen mixes of sand and pebbles are timed. So are eleven designs of them, each against its chart
