@@ -35,7 +35,7 @@ Build it with `stet build`, which writes tmp/main.
 Repeat a size or a mineral to get more of it. The snuggest fit is the one with the least average
 gap around the grain, in proportion to its size. A summary goes to standard error. The exit code is
 2 for a bad option or design, 1 if the picture can't be saved, and 102 if memory runs out. If the
-folder of `--out` is missing, or `--out` is itself a folder, that's reported before the case is built.
+folder of `--out` is missing, or `--out` is itself a folder, that's reported before the build.
 
 Grains that are large for the tube's length can leave much of it bare. If the larva's case covers
 under 50% of the tube, before any strip is cleared for a handle, and nothing ran out, the summary
@@ -143,19 +143,19 @@ tested, and so are the starting rim's own shape and place.
   have failed. Finding the notch on the chart, and how much of the rim is closed with it, are only
   tested.
 - Each grain of a handful gets as many tries as `--angles` says, unless it's found to be too large
-  for the room that's left. Of the tries that fit, the one with the best score is cemented. What goes
-  into that is only tested: that a grain that's found too large would fit at no angle, spreading the
-  angles, pushing the grain into the notch, scoring its gaps, and checking that it's below the mouth,
-  with its center no higher than the stretch's top.
+  for the room that's left. Of the tries that fit, the one with the best score is cemented. What
+  goes into that is only tested: that a grain that's found too large would fit at no angle,
+  spreading the angles, pushing the grain into the notch, scoring its gaps, and checking that it's
+  below the mouth, with its center no higher than the stretch's top.
 - With `--handle`, no grain that stays has moved, or has any part inside the strip. With a handle of
   0, the case is left as it is.
 - A grain outside the strip stays if it's found to touch the starting rim or an earlier grain that
   stays. That no touch is overlooked, and that the strip is no wider than was asked, are only
   tested.
 
-It's also proved that nothing is saved until the design and the output have been compared, and that
-the program has no other way to change a file. That the comparison sees through every spelling and
-link is only tested, and so is the early check of `--out`'s folder.
+It's also proved that nothing is saved until the check for overwriting the design has passed, and
+that the program has no other way to change a file. The check itself, with its spellings and links,
+is only tested, and so is the early check of `--out`'s folder.
 
 The compiler also checks that building and drawing use no clock, chance or input, so nothing but the
 options and the design goes into a picture.

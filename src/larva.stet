@@ -152,6 +152,7 @@ fn Larva.try_handful(self, target: Notch, stretch: Stretch) -> List<Fit> {
   var fits = List<Fit>()
   held = @handful(stretch.mix)
   for done, heap_index in held {
+    // No seat has been left out so far. Without this, the proof takes a long search.
     invariant every at in held[..done] {
       every spot in target.seats(@heap[at].outline, @habits.angles) {
         if has_room(@case.tube, @chart, stretch, spot) and not @is_too_large(at, target, stretch) {
