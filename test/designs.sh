@@ -22,4 +22,7 @@ awk 'BEGIN {
   }
 }' > fine.txt
 timeout 90 "$PROGRAM" --design fine.txt --out fine.svg 2> summary
-grep -E '% of the tube covered$' summary
+
+# With so many mixes, a few never get a notch.
+missing=$(printf ' (no grain of mix %s is in the case)' ')' , M R '[' o u)
+grep -Fx "caddis: 640 cemented, 94 rejected, 83% of the tube covered$missing" summary
