@@ -59,6 +59,17 @@ test "a picture that can't be saved is reported" with scenarios {
   })
 }
 
+// The check before the build leaves a file that's already there alone, so only the save can fail.
+test "a save that fails after the build is reported, and leaves the old picture" with scenarios {
+  with_tool(() => {
+    write_file("a.svg", "old")
+    scenarios.set_disk_fault(:full)
+    expect run_command("{small} --out a.svg")
+      == CommandResult { exit_code: 1, stderr: "caddis: \"a.svg\": the disk is full\n" }
+    expect read_file("a.svg") == "old"
+  })
+}
+
 test "the poster has the heap and a key to its minerals, and the wrap has just the case"
     with scenarios {
   with_tool(() => {

@@ -29,6 +29,16 @@ cmp picture.svg piped.svg
 run --design mine.txt --out /dev/stdout | cmp - picture.svg
 run --design mine.txt --out /dev/null
 
+# A picture that can't be printed is only found out after the build. It gets no summary.
+lose_picture() {
+  code=0
+  run --design mine.txt 2> message || code=$?
+  [ "$code" = 1 ] && grep -q 'standard output' message && ! grep -q cemented message
+}
+
+lose_picture >&-
+lose_picture > /dev/full
+
 # This case would take hours to build.
 for out in nofolder/a.svg mine.txt/a.svg .; do
   code=0
