@@ -20,6 +20,26 @@ test "the same seed gives the same picture, printed or saved" with scenarios {
   })
 }
 
+const golden_poster: [u8] = embed "golden/poster.svg"
+
+test "a small poster is printed exactly as it was approved" with scenarios {
+  with_tool(() => {
+    made = run_command(
+      "--tail 16 --mouth 22 --length 4 --sizes 4 --minerals garnet,slate --grains 3 --handle 2"
+    )
+    expect made.exit_code == 0 and made.stdout == golden_poster.utf8_lossy()
+    expect made.stderr
+      == "caddis: 2 cemented, 1 rejected, 18% of the tube covered (the heap ran out before the mouth)\n"
+  })
+}
+
+test "a larva that tries one grain at one angle still builds a case" with scenarios {
+  with_tool(() => {
+    expect run_command("--handful 1 --angles 1 --seed=-3 --out case.svg")
+      == CommandResult { stderr: "caddis: 798 cemented, 270 rejected, 76% of the tube covered\n" }
+  })
+}
+
 test "the summary says when the heap ran out" with scenarios {
   with_tool(() => {
     expect run_command("{small} --grains 0").stderr
@@ -38,6 +58,10 @@ test "a bad option is refused by name" with scenarios {
     ("--minerals slate,cheese", "--minerals must be among quartz,granite,"),
     ("--mouth 159", "--mouth can't be less than --tail"),
     ("--mouth 421", "--mouth can't exceed --tail by more than twice --length"),
+    (
+      "--tail 40 --mouth 101 --length 30 --sizes 5",
+      "--mouth can't exceed --tail by more than twice --length",
+    ),
     ("--length 0", "--length"),
     ("--handful 0", "--handful"),
     ("--angles 0", "--angles"),
@@ -357,7 +381,9 @@ test "a bad design is refused, and no picture is written" with scenarios {
   (file, arguments, message) = each(
     (". 4 basalt\n# 4 quartz\n\n..#.\n.#.\n..?.\n", "", "line 5: this row's length is 3"),
     (". 4 basalt\no 41 garnet\n\n..\n", "", "line 2: sizes can't be more than a quarter of --tail"),
+    (". 3 slate\n# 3 quartz\n. 4 basalt\n\n.#\n", "", "line 3: '.' is defined twice"),
     (". 4 basalt\n", "", "there's no chart"),
+    (". 4 basalt\n", "--out nofolder/case.svg", "there's no chart"),
     (". 4 quartz\n\n.\n", "--minerals quartz", "--design can't be used with"),
     (". 4 quartz\n\n.\n", "--sizes 3,4,6,9,13", "--design can't be used with"),
     (". 4 quartz\n\n.\n", "--design missing.txt", "no such file or folder"),
@@ -725,6 +751,14 @@ test "a missing folder is reported before the case is built" with scenarios {
   })
 }
 
+test "an --out that's a folder is reported before the case is built" with scenarios {
+  with_tool(() => {
+    write_file("pictures/old.svg", "old\n")
+    expect run_command("{huge} --out pictures")
+      == CommandResult { exit_code: 1, stderr: "caddis: \"pictures\": it's a folder\n" }
+  })
+}
+
 type Name = absent | a_file | a_folder | to_absent | to_a_file | to_a_folder | here
 type Names = List<Name> where 1 <= it.size <= 3
 
@@ -852,6 +886,10 @@ test "the summary says why a case is mostly bare" with scenarios {
     (
       "--tail 250 --mouth 250 --length 25 --sizes 3,40",
       "14 cemented, 7 rejected, 28% of the tube covered",
+    ),
+    (
+      "--tail 40 --mouth 40 --length 1 --sizes 10",
+      "0 cemented, 2 rejected, 0% of the tube covered",
     ),
     (
       "--design design.txt --tail 120 --mouth 120 --length 15",
