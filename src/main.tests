@@ -4,6 +4,9 @@ import random
 import server/scenarios { CommandResult, read_file, run_command, write_file }
 import ./audit
 import ./grain
+import ./runs {
+  AnyChart, AnyTube, Few, Measures, Percent, ShortLength, mix_sizes, run_design, summary_of,
+}
 import ./shape
 
 fn with_tool(scene: fn()) { scenarios.run(main, autostart: false, scene) }
@@ -44,7 +47,7 @@ test "the summary says when the heap ran out" with scenarios {
   with_tool(() => {
     expect run_command("{small} --grains 0").stderr
       == "caddis: 0 cemented, 0 rejected, 0% of the tube covered (the heap ran out before the mouth)\n"
-    expect run_command(small).stderr.ends_with("% of the tube covered\n")
+    expect summary_of(run_command(small)).warnings.is_empty()
   })
 }
 
@@ -140,7 +143,7 @@ test "the key, the captions and the summary count the grains that are drawn" wit
     expect words[1].ends_with(" No. 9")
     expect words[2..]
       == key + ["The case, unrolled: {used.size} grains", "The heap: {rejects} rejects"]
-    expect made.stderr.starts_with("caddis: {used.size} cemented, {rejects} rejected, ")
+    expect summary_of(made).cemented == used.size and summary_of(made).rejected == rejects
   })
 }
 
@@ -169,7 +172,7 @@ test "the usual heap has a tenth more area than the tube, and the summary says h
     expect drawn.sum(it => it.area()) >= 1.1 * tube_area
 
     covered = (100.0 * in_case.sum(it => it.area()) / tube_area).floor()
-    expect made.stderr.contains(" {covered}% of the tube covered")
+    expect F64(summary_of(made).percent) == covered
     expect run_command("{small} --seed 5 --grains {drawn.size}") == made
   })
 }
@@ -207,13 +210,12 @@ test "--angles says how many ways a grain may face, evenly around a whole turn" 
   })
 }
 
-// The tube is in millimeters, and the sizes are in micrometers.
-fn audit_poster(tail: Int, mouth: Int, length: Int, sizes: [Int], grains: Int, more: Str) {
-  tube = "--tail {tail} --mouth {mouth} --length {length}"
-  size_list = sizes.map(size => "{F64(size) / 1000.0}").join(",")
-  svg = run_command("{tube} --sizes {size_list} --grains {grains} {more}").stdout
-  cone = audit.Cone { tail: F64(tail * 1000), mouth: F64(mouth * 1000), length: F64(length * 1000) }
-  audit_grains(svg, cone, sizes, grains, is_finished: not audit.grains_in(svg, "heap").is_empty())
+// The sizes are in micrometers.
+fn audit_poster(tube: Measures, sizes: [Int], grains: Int, more: Str) {
+  arguments = "{tube.arguments()} {runs.sizes_argument(sizes)} --grains {grains} {more}"
+  svg = run_command(arguments).stdout
+  is_finished = not audit.grains_in(svg, "heap").is_empty()
+  audit_grains(svg, tube.cone(), sizes, grains, is_finished)
 }
 
 fn audit_grains(svg: Str, cone: audit.Cone, sizes: [Int], grains: Int, is_finished: Bool) {
@@ -236,26 +238,16 @@ fn audit_grains(svg: Str, cone: audit.Cone, sizes: [Int], grains: Int, is_finish
   expect numbers.sorted() == List.filled_by(grains, number => number)
 }
 
-type Percent = Int where 0 <= it <= 100
-type Span = Int where 4 <= it <= 10_000
-type Few = Int where 1 <= it <= 3
-
-// Each size is a share of the range that's allowed, and so is the widening.
 test "the poster keeps the rules, for any tube and gravel" (
   seed: Int,
-  tail: Span,
-  length: Span,
-  widening: Percent,
-  shares: [Percent; 2],
+  tube: AnyTube,
   grains: Percent,
   handful: Few,
   angles: Few,
 ) with scenarios {
   set_time_limit(120s)
-  mouth = tail + min(2 * length, 10_000 - tail) * widening / 100
-  sizes = shares.map(share => 1000 + (tail * 250 - 1000) * share / 100)
   more = "--seed={seed} --handful {handful} --angles {angles}"
-  with_tool(() => audit_poster(tail, mouth, length, sizes, grains / 3, more))
+  with_tool(() => audit_poster(tube.measures(), tube.sizes(), grains / 3, more))
 }
 
 test "a full case keeps the rules" with scenarios {
@@ -269,7 +261,9 @@ test "a full case keeps the rules" with scenarios {
     (9999, 10_000, 4000, [600_000, 2_499_000]),
   )
 
-  with_tool(() => audit_poster(tail, mouth, length, sizes, 200, "--handful 3 --angles 4"))
+  with_tool(
+    () => audit_poster(Measures { tail, mouth, length }, sizes, 200, "--handful 3 --angles 4")
+  )
 }
 
 test "the lettering fits the page, whichever drawing is largest and however long the seed"
@@ -278,16 +272,10 @@ test "the lettering fits the page, whichever drawing is largest and however long
     each((4, 4, 400, 0), (20, 30, 260, 30), (400, 400, 4, 30), (4, 4, 1, 600))
 
   seed = each(1, Int.min_value())
+  tube = Measures { tail, mouth, length }
   with_tool(() => {
-    tube = "--tail {tail} --mouth {mouth} --length {length}"
-    svg = run_command("{tube} --sizes 1 --grains {grains} --angles 1 --seed={seed}").stdout
-    cone = audit.Cone {
-      tail: F64(tail * 1000),
-      mouth: F64(mouth * 1000),
-      length: F64(length * 1000),
-    }
-
-    expect cone.layout_fault_in(svg) is none
+    made = run_command("{tube.arguments()} --sizes 1 --grains {grains} --angles 1 --seed={seed}")
+    expect tube.cone().layout_fault_in(made.stdout) is none
   })
 }
 
@@ -304,11 +292,6 @@ test "the usual sizes are refused on a tail that's too narrow for them" with sce
     refused = run_command("--tail 51")
     expect refused.exit_code == 2 and refused.stderr.contains("more than a quarter of --tail")
   })
-}
-
-fn run_design(file: Str, arguments: Str) -> CommandResult {
-  write_file("design.txt", file)
-  run_command("--design design.txt {arguments}")
 }
 
 test "a design with one mix gives the same picture as its sizes and minerals" with scenarios {
@@ -413,23 +396,17 @@ test "the key has a mineral once, however many mixes have it" with scenarios {
   })
 }
 
-// A grain's size tells which of these mixes it's from.
-const mix_sizes: List<Int> = [2000, 3000, 4000, 7000]
-
 // The rows have a digit for each cell. Returns how many grains were cemented.
-fn audit_design(mouth: Int, length: Int, rows: [Text], grains: Int?, more: Str) -> Int {
-  mixes = List.filled_by(4, mix => "{mix} {mix_sizes[mix] / 1000} slate,garnet\n").join("")
-  count = if grains is some(each_mix) { "--grains {each_mix}" } else { "" }
-  tube = "--tail 28 --mouth {mouth} --length {length}"
-  made = run_design("{mixes}\n{rows.join("\n")}", "{tube} {count} {more}")
-  [cemented, rejected] = made.stderr.words().filter_map(word => word.to_int()).first_items(2)
-    else panic("the summary has no counts")
-  is_finished = not made.stderr.contains("ran out")
+fn audit_design(tube: Measures, rows: [Text], grains: Int?, more: Str) -> Int {
+  arguments = "{tube.arguments()} {runs.grains_argument(grains)} {more}"
+  made = run_design(runs.design_file(rows), arguments)
+  told = summary_of(made)
+  is_finished = not told.has_run_out()
   expect is_finished or grains is not none
 
   sizes = Set.of(rows.join("").bytes.map(digit => mix_sizes[Int(digit - '0')])).keys()
-  cone = audit.Cone { tail: 28_000.0, mouth: F64(mouth * 1000), length: F64(length * 1000) }
-  audit_grains(made.stdout, cone, sizes, cemented + rejected, is_finished)
+  cone = tube.cone()
+  audit_grains(made.stdout, cone, sizes, told.cemented + told.rejected, is_finished)
 
   var in_case = audit.grains_in(made.stdout, "case")
   expect cone.design_fault_in(in_case, audit.Pattern { rows, sizes: mix_sizes }, sizes) is none
@@ -447,38 +424,30 @@ fn audit_design(mouth: Int, length: Int, rows: [Text], grains: Int?, more: Str) 
     }
   }
 
-  cemented
+  told.cemented
 }
 
 test "a full case keeps to its chart" with scenarios {
   set_time_limit(120s)
   rows = each("1 3 0", "01 23", "1 1 1 1 1 1 1 1 1 1 1 3", "1002 2100 0210 0021", "3131313")
-  mouth = each(28, 60)
+  tube = Measures { tail: 28, mouth: each(28, 60), length: 24 }
   with_tool(() => {
     chart = rows.words().map(row => "{row}")
-    expect audit_design(mouth, 24, chart, none, "--handful 3 --angles 3") > 30
+    expect audit_design(tube, chart, none, "--handful 3 --angles 3") > 30
   })
 }
 
-type Side = Int where 1 <= it <= 6
-type Length = Int where 1 <= it <= 20
-
 test "the poster keeps the rules, for any chart" (
   seed: Int,
-  cells: [u8; 36],
-  width: Side,
-  height: Side,
-  length: Length,
-  widening: Percent,
+  chart: AnyChart,
   grains: Percent?,
   handful: Few,
   angles: Few,
 ) with scenarios {
   set_time_limit(120s)
-  rows = cells[..width * height].chunks(width).map(row => row.map(cell => "{cell % 4}").join(""))
   more = "--seed={seed} --handful {handful} --angles {angles}"
   with_tool(() => {
-    _ = audit_design(28 + 2 * length * widening / 100, length, rows, grains.map(n => n / 4), more)
+    _ = audit_design(chart.measures(), chart.rows(), grains.map(count => count / 4), more)
   })
 }
 
@@ -581,12 +550,11 @@ test "a handle is whole millimeters, from 0 to half of the tail" with scenarios 
   })
 }
 
-// The tube and the handle are in millimeters. Compares the poster with the one that has no handle.
-fn audit_handle(tail: Int, mouth: Int, length: Int, width: Int, more: Str) {
-  arguments = "--tail {tail} --mouth {mouth} --length {length} {more}"
-  whole = run_command(arguments)
-  made = run_command("{arguments} --handle {width}")
-  cone = audit.Cone { tail: F64(tail * 1000), mouth: F64(mouth * 1000), length: F64(length * 1000) }
+// Compares the poster with the one that has no handle. The handle's width is in millimeters.
+fn audit_handle(tube: Measures, width: Int, more: Str) {
+  whole = run_command("{tube.arguments()} {more}")
+  made = run_command("{tube.arguments()} {more} --handle {width}")
+  cone = tube.cone()
   before = audit.grains_in(whole.stdout, "case")
   left = audit.grains_in(made.stdout, "case")
   expect cone.strip_fault_in(before, left, F64(width * 1000)) is none
@@ -598,33 +566,30 @@ fn audit_handle(tail: Int, mouth: Int, length: Int, width: Int, more: Str) {
   expect in_heap.map(it => it.number)
     == audit.grains_in(whole.stdout, "heap").map(it => it.number) + picked_off.keys()
   expect audit.Cone { tail: 1e9, mouth: 1e9, length: 1e9 }.fault_in(in_heap) is none
-  expect made.stderr.cut('%').1 == whole.stderr.cut('%').1
+  expect summary_of(made).warnings == summary_of(whole).warnings
 }
 
 test "a handle clears its strip and keeps the rules, for any tube and gravel" (
   seed: Int,
-  tail: Span,
-  length: Span,
-  widening: Percent,
-  shares: [Percent; 2],
+  tube: AnyTube,
   grains: Percent,
-  width: Percent,
+  share: Percent,
 ) with scenarios {
   set_time_limit(120s)
-  mouth = tail + min(2 * length, 10_000 - tail) * widening / 100
-  sizes = shares.map(share => "{F64(1000 + (tail * 250 - 1000) * share / 100) / 1000.0}").join(",")
-  more = "--seed={seed} --sizes {sizes} --grains {grains / 3} --handful 2 --angles 2"
-  with_tool(() => audit_handle(tail, mouth, length, max(1, tail / 2 * width / 100), more))
+  width = max(1, tube.measures().tail / 2 * share / 100)
+  sizes = runs.sizes_argument(tube.sizes())
+  more = "--seed={seed} {sizes} --grains {grains / 3} --handful 2 --angles 2"
+  with_tool(() => audit_handle(tube.measures(), width, more))
 }
 
 test "a full case with a handle keeps the rules" with scenarios {
   set_time_limit(120s)
-  mouth = each(40, 60, 100)
+  tube = Measures { tail: 40, mouth: each(40, 60, 100), length: 30 }
   width = each(1, 7, 20)
   gravel = each("--sizes 3,4,10", "--design design.txt")
   with_tool(() => {
     write_file("design.txt", "a 4 slate\nb 3,10 quartz\n\nab\nba\n")
-    audit_handle(40, mouth, 30, width, "{gravel} --handful 3 --angles 4")
+    audit_handle(tube, width, "{gravel} --handful 3 --angles 4")
   })
 }
 
@@ -824,60 +789,48 @@ test "the summary names each mix of the chart that has no grain in the case" wit
   })
 }
 
-// Returns the summary's warnings, which follow its figures.
-fn warnings_in(made: CommandResult) -> Text {
-  "{made.stderr.cut_text("% of the tube covered").1 else panic("there's no summary")}"
-}
+const mostly_bare = "over half of the tube is bare, since the grains that were left did not fit"
 
-const mostly_bare = " (over half of the tube is bare, since the grains that were left did not fit)"
-
-// Returns the warning that a run with no handle should end with, going by its own percentage.
-fn bareness_of(whole: CommandResult) -> Str {
-  percent = whole.stderr.cut('%').0.words().last()?.to_int() else panic("there's no percentage")
-  if percent < 50 { mostly_bare } else { "" }
+// Returns the warning, if any, that a run with no handle should end with, going by its own
+// percentage.
+fn bareness_of(whole: CommandResult) -> List<Text> {
+  if summary_of(whole).percent < 50 { [mostly_bare] } else { [] }
 }
 
 type Strip = Int where 0 <= it <= 14
 
 test "the summary's warnings agree with the picture, for any chart" (
   seed: Int,
-  cells: [u8; 36],
-  width: Side,
-  height: Side,
-  length: Length,
-  widening: Percent,
+  chart: AnyChart,
   grains: Percent?,
   strip: Strip,
   is_wrap: Bool,
 ) with scenarios {
   set_time_limit(120s)
-  var defined: List<Int> = [0, 1, 2, 3], rng = random.new(seed)
-  rng.shuffle(edit defined)
-  mixes = defined.map(mix => "{mix} {mix_sizes[mix] / 1000} slate,garnet\n").join("")
-  rows = cells[..width * height].chunks(width).map(row => row.map(cell => "{cell % 4}").join(""))
-  mouth = 28 + 2 * length * widening / 100
-  count = if grains is some(each_mix) { "--grains {each_mix / 4}" } else { "" }
-  arguments = "--tail 28 --mouth {mouth} --length {length} --seed={seed} --handful 2 --angles 2"
-    + " {count} {if is_wrap { "--wrap" } else { "" }}"
+  var order: List<Int> = [0, 1, 2, 3], rng = random.new(seed)
+  rng.shuffle(edit order)
+  file = runs.design_file(chart.rows(), order)
+  arguments = "{chart.measures().arguments()} --seed={seed} --handful 2 --angles 2"
+    + " {runs.grains_argument(grains.map(count => count / 4))} {if is_wrap { "--wrap" } else { "" }}"
   with_tool(() => {
-    made = run_design("{mixes}\n{rows.join("\n")}", "{arguments} --handle {strip}")
+    made = run_design(file, "{arguments} --handle {strip}")
     expect made.exit_code == 0
-    if made.stderr.contains("ran out") {
-      expect defined.any(mix => warnings_in(made) == " (mix {mix} ran out before the mouth)\n")
+    told = summary_of(made)
+    if told.has_run_out() {
+      expect order.any(digit => told.warnings == ["mix {digit} ran out before the mouth"])
       return
     }
 
     in_case = audit.grains_in(made.stdout, "case")
-    var expected = ""
-    for mix in defined {
-      is_used = rows.any(row => row.contains("{mix}"))
-      if is_used and not in_case.any(it => it.has_size(mix_sizes[mix])) {
-        expected.add(" (no grain of mix {mix} is in the case)")
+    var missing = List<Text>()
+    for digit in order {
+      is_used = chart.rows().any(row => row.contains("{digit}"))
+      if is_used and not in_case.any(it => it.has_size(mix_sizes[digit])) {
+        missing.push("no grain of mix {digit} is in the case")
       }
     }
 
-    expected.add(bareness_of(run_command("--design design.txt {arguments}")))
-    expect warnings_in(made) == "{expected}\n"
+    expect told.warnings == missing + bareness_of(run_design(file, arguments))
   })
 }
 
@@ -900,34 +853,34 @@ test "the summary says why a case is mostly bare" with scenarios {
   with_tool(() => {
     write_file("design.txt", "o 30 garnet\n. 3 quartz\n\no\no\n.\n")
     made = run_command("{arguments} --out case.svg")
-    expect made == CommandResult { exit_code: 0, stderr: "caddis: {summary}{mostly_bare}\n" }
+    expect made == CommandResult { exit_code: 0, stderr: "caddis: {summary} ({mostly_bare})\n" }
     expect read_file("case.svg") is some(svg) and svg.starts_with("<svg ")
   })
 }
 
 test "with no design, the summary's only warnings are for an empty heap or a mostly bare case" (
   seed: Int,
-  length: Length,
+  length: ShortLength,
   grains: Percent?,
   strip: Strip,
 ) with scenarios {
-  count = if grains is some(in_heap) { "--grains {in_heap / 4}" } else { "" }
+  count = runs.grains_argument(grains.map(in_heap => in_heap / 4))
   arguments = "--tail 28 --mouth 28 --length {length} --sizes 7 --seed={seed} --angles 2 {count}"
   with_tool(() => {
     whole = run_command(arguments)
-    expected = if whole.stderr.contains("ran out") {
-      " (the heap ran out before the mouth)"
+    expected: List<Text> = if summary_of(whole).has_run_out() {
+      ["the heap ran out before the mouth"]
     } else {
       bareness_of(whole)
     }
 
-    expect warnings_in(run_command("{arguments} --handle {strip}")) == "{expected}\n"
+    expect summary_of(run_command("{arguments} --handle {strip}")).warnings == expected
   })
 }
 
 test "a case is mostly bare at 49%, and not at 50%" with scenarios {
   (seed, ending) =
-    each((41, "49% of the tube covered{mostly_bare}"), (3, "50% of the tube covered"))
+    each((41, "49% of the tube covered ({mostly_bare})"), (3, "50% of the tube covered"))
   with_tool(() => {
     expect run_command("--tail 16 --mouth 16 --length 4 --sizes 4 --seed {seed}").stderr
       == "caddis: 5 cemented, 6 rejected, {ending}\n"
