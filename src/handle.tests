@@ -1,4 +1,8 @@
+import server/scenarios { run_command, write_file }
+import ./audit
+import ./main { with_tool }
 import ./outline { Point }
+import ./runs { AnyTube, Measures, Percent, small, summary_of }
 
 // Returns a case of 4 mm blocks, each given by its lower left corner. The seam is at x = ±20,000.
 fn case_of(blocks: [(Int, Int)]) -> Case {
@@ -48,4 +52,82 @@ test "a grain stays if it also rests on an earlier grain that stays, but not on 
 
 test "a grain stays if it rests on the copy of one that was cemented past the seam" {
   expect picked_off([(23_000, 10), (-16_000, 4020), (18_000, 10)], 6000) == [2]
+}
+
+// Compares the poster with the one that has no handle. The handle's width is in millimeters.
+fn audit_handle(tube: Measures, width: Int, more: Str) {
+  whole = run_command("{tube.arguments()} {more}")
+  made = run_command("{tube.arguments()} {more} --handle {width}")
+  cone = tube.cone()
+  before = audit.grains_in(whole.stdout, "case")
+  left = audit.grains_in(made.stdout, "case")
+  expect cone.strip_fault_in(before, left, F64(width * 1000)) is none
+  expect cone.fault_in(left) is none and cone.layout_fault_in(made.stdout) is none
+
+  // What's picked off goes on the heap, after the other rejects.
+  picked_off = Set.of(before.map(it => it.number)).difference(Set.of(left.map(it => it.number)))
+  in_heap = audit.grains_in(made.stdout, "heap")
+  expect in_heap.map(it => it.number)
+    == audit.grains_in(whole.stdout, "heap").map(it => it.number) + picked_off.keys()
+  expect audit.Cone { tail: 1e9, mouth: 1e9, length: 1e9 }.fault_in(in_heap) is none
+  expect summary_of(made).warnings == summary_of(whole).warnings
+}
+
+test "a full case with a handle keeps the rules" with scenarios {
+  set_time_limit(120s)
+  tube = Measures { tail: 40, mouth: each(40, 60, 100), length: 30 }
+  width = each(1, 7, 20)
+  gravel = each("--sizes 3,4,10", "--design design.txt")
+  with_tool(() => {
+    write_file("design.txt", "a 4 slate\nb 3,10 quartz\n\nab\nba\n")
+    audit_handle(tube, width, "{gravel} --handful 3 --angles 4")
+  })
+}
+
+test "a handle clears its strip and keeps the rules, for any tube and gravel" (
+  seed: Int,
+  tube: AnyTube,
+  grains: Percent,
+  share: Percent,
+) with scenarios {
+  set_time_limit(120s)
+  width = max(1, tube.measures().tail / 2 * share / 100)
+  sizes = runs.sizes_argument(tube.sizes())
+  more = "--seed={seed} {sizes} --grains {grains / 3} --handful 2 --angles 2"
+  with_tool(() => audit_handle(tube.measures(), width, more))
+}
+
+test "a handle takes the picked-off grains and their silk out of a wrap, and changes nothing else"
+    with scenarios {
+  with_tool(() => {
+    whole = run_command("{small} --wrap").stdout
+    expect run_command("{small} --wrap --handle 0").stdout == whole
+
+    made = run_command("{small} --wrap --handle 9").stdout
+    before = audit.grains_in(whole, "case")
+    left = audit.grains_in(made, "case")
+    expect 0 < left.size < before.size
+    expect left == audit.grains_in(run_command("{small} --handle 9").stdout, "case")
+
+    // A grain has a line of its own, and one path in each of the three groups of silk.
+    var expected = "", drawn = 0
+    for line in whole.lines() {
+      if line.contains("<polygon") {
+        if left.has(before[drawn]) { expected.add("{line}\n") }
+        drawn += 1
+      } else if line.starts_with("<g stroke=") {
+        paths = line.trim_suffix("</g>").split_text("<path").list()
+        expected.add(paths[0])
+        for at, path in paths[1..] {
+          if left.has(before[at]) { expected.add("<path{path}") }
+        }
+
+        expected.add("</g>\n")
+      } else {
+        expected.add("{line}\n")
+      }
+    }
+
+    expect made == expected
+  })
 }

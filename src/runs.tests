@@ -2,6 +2,9 @@
 import server/scenarios { CommandResult, run_command, write_file }
 import ./audit { Cone }
 
+// This builds quickly.
+pub const small = "--tail 30 --mouth 40 --length 12 --sizes 2.5,6 --angles 4"
+
 // A tube's measures, in millimeters.
 pub data Measures { tail: Int, mouth: Int, length: Int }
 
