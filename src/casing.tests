@@ -1,21 +1,10 @@
-import ./outline { Point }
+import ./fixtures { block, lay, slate }
 
 // The seam is at x = -20,000 and again at x = 20,000.
 fn empty_case() -> Case { Case(Tube { tail: 40_000, mouth: 40_000, length: 50_000 }) }
 
-fn block_at(x: Int, y: Int, width: Int) -> Outline {
-  top = y + 4000
-  Outline([
-    Point { x, y },
-    Point { x: x + width, y },
-    Point { x: x + width, y: top },
-    Point { x, y: top },
-  ])
-}
-
 fn Case.cement_block(edit self, x: Int, y: Int, width: Int = 4000) {
-  block = block_at(x, y, width)
-  @cement(Grain { number: @stones.size, mineral: :slate, outline: block }, block)
+  lay(edit self, block(x, y, width, 4000))
 }
 
 test "a grain may rest on the rim or on another grain" {
@@ -50,9 +39,9 @@ test "a grain can't reach around the tube to meet itself" {
 
 test "a grain can't be cemented with another grain's outline" {
   var built = empty_case()
-  loose = Grain { number: 0, mineral: :slate, outline: block_at(-2000, -2000, 4000) }
-  expect built.cement(loose, block_at(0, 10, 3990)) fails :is_misshapen
-  built.cement(loose, block_at(0, 10, 4000))
+  loose = slate(block(-2000, -2000, 4000, 4000))
+  expect built.cement(loose, block(0, 10, 3990, 4000)) fails :is_misshapen
+  built.cement(loose, block(0, 10, 4000, 4000))
 }
 
 test "a grain can't creep around the tube to overlap another from two laps away" {

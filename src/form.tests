@@ -1,4 +1,4 @@
-fn polygon(corners: [(Int, Int)]) -> Outline { Outline(corners.map(((x, y)) => Point { x, y })) }
+import ./fixtures { polygon }
 
 test "a polygon isn't convex if it's dented, flat at a corner, clockwise or a star" {
   expect has_no_dent(polygon([(0, 0), (10, 0), (6, 6), (0, 10)]))

@@ -1,18 +1,13 @@
 import server/scenarios { run_command, write_file }
 import ./audit
+import ./fixtures { block, lay }
 import ./main { with_tool }
-import ./outline { Point }
 import ./runs { AnyTube, Measures, Percent, small, summary_of }
 
 // Returns a case of 4 mm blocks, each given by its lower left corner. The seam is at x = ±20,000.
 fn case_of(blocks: [(Int, Int)]) -> Case {
   var built = Case(Tube { tail: 40_000, mouth: 40_000, length: 50_000 })
-  for number, (x, y) in blocks {
-    corners = [(0, 0), (4000, 0), (4000, 4000), (0, 4000)]
-    block = Outline(corners.map(((across, up)) => Point { x: x + across, y: y + up }))
-    built.cement(Grain { number, mineral: :slate, outline: block }, block)
-  }
-
+  for (x, y) in blocks { lay(edit built, block(x, y, 4000, 4000)) }
   built
 }
 

@@ -1,6 +1,7 @@
 import random
+import ./chart { chart_of }
+import ./fixtures { block_around, polygon, slate }
 import ./grain { Gravel, Mineral }
-import ./outline { Point }
 import ./plain
 
 fn cone() -> Tube { Tube { tail: 30_000, mouth: 45_000, length: 20_000 } }
@@ -129,18 +130,13 @@ test "a grain may reach the mouth, but not pass it" {
   // This tube's tip is 40 mm below the origin, so its mouth goes through (±36, 8) and (0, 20) mm.
   (x, y) = each((0, 20_000), (36_000, 8000), (-36_000, 8000))
   top = each(-1, 1)
-  spot = Outline([Point { x: 0, y: 0 }, Point { x: 10, y: 0 }, Point { x, y: y + top }])
+  spot = polygon([(0, 0), (10, 0), (x, y + top)])
   expect stays_below_mouth(cone(), spot) == (top < 0)
 }
 
 test "a notch that nothing fits is closed for an eighth of the narrowest grain to either side" {
   heap = [16_000, 8000].map(width => {
-    corners = [
-      Point { x: -width / 2, y: -900 },
-      Point { x: width / 2, y: -900 },
-      Point { x: 0, y: 1800 },
-    ]
-    Grain { number: width, mineral: :slate, outline: Outline(corners) }
+    slate(polygon([(-width / 2, -900), (width / 2, -900), (0, 1800)]), number: width)
   })
 
   // The columns are 0.5 mm wide.
@@ -150,16 +146,12 @@ test "a notch that nothing fits is closed for an eighth of the narrowest grain t
   expect builder.edge.heights == [300, 300, 300] + List.filled(155, 0) + [300, 300]
 }
 
-fn chart_of(rows: Str) -> Chart { Chart.of_rows(rows.words().map(row => row.char_list())) }
-
 // Returns a heap of squares, each with this symbol and width. At one angle, a square that's w wide
 // sits on the starting rim with its center w / 2 + 4 micrometers up.
 fn squares(kinds: [(Char, Int)]) -> List<Grain> {
   List.filled_by(kinds.size, number => {
     (mix, width) = kinds[number]
-    corners = [(-1, -1), (1, -1), (1, 1), (-1, 1)]
-    outline = Outline(corners.map(((x, y)) => Point { x: x * width / 2, y: y * width / 2 }))
-    Grain { number, mineral: :slate, outline, mix }
+    Grain { ..slate(block_around(0, 0, width / 2, width / 2), number), mix }
   })
 }
 

@@ -1,27 +1,18 @@
-import ./grain { Grain, Gravel, Mineral }
-import ./outline { Point }
+import ./fixtures { block_around, lay, polygon }
+import ./grain { Gravel, Mineral }
 import ./plain
 import ./rim { Rim }
 import ./tube { Tube }
 
 fn straight() -> Tube { Tube { tail: 40_000, mouth: 40_000, length: 50_000 } }
 
-fn block(x: Int, y: Int, half_width: Int, half_height: Int) -> Outline {
-  Outline([
-    Point { x: x - half_width, y: y - half_height },
-    Point { x: x + half_width, y: y - half_height },
-    Point { x: x + half_width, y: y + half_height },
-    Point { x: x - half_width, y: y + half_height },
-  ])
-}
-
 // Returns a notch at this lap, between two blocks that are 3 mm apart and 4 mm tall.
 fn slot(lap: F64) -> Notch {
   var built = Case(straight())
   for side in [-3500, 3500] {
     x = shape.whole(lap * 40_000.0) + side
-    wall = block(if x > 20_000 { x - 40_000 } else { x }, 2004, 2000, 2000)
-    built.cement(Grain { number: 0, mineral: :slate, outline: wall }, wall)
+    wall = block_around(if x > 20_000 { x - 40_000 } else { x }, 2004, 2000, 2000)
+    lay(edit built, wall)
   }
 
   Notch(built, straight().frame(lap), 6000.0)
@@ -29,14 +20,14 @@ fn slot(lap: F64) -> Notch {
 
 test "a long grain bridges a slot, but drops in when it's turned" {
   notch = slot(each(0.0, 0.5))
-  expect notch.push_in(block(0, 0, 2000, 1000), 0.0).bounds.bottom == 4008
-  expect notch.push_in(block(0, 0, 2000, 1000), 0.25).bounds.bottom == 8
+  expect notch.push_in(block_around(0, 0, 2000, 1000), 0.0).bounds.bottom == 4008
+  expect notch.push_in(block_around(0, 0, 2000, 1000), 0.25).bounds.bottom == 8
 }
 
 type Angles = Int where 1 <= it <= 48
 
 test "a grain is tried at angles that are spread evenly around a whole turn" (angles: Angles) {
-  for at, seated in slot(0.0).seats(block(0, 0, 2000, 1000), angles) {
+  for at, seated in slot(0.0).seats(block_around(0, 0, 2000, 1000), angles) {
     degrees = F64(360 * at) / F64(angles)
     long_side = Vector.toward(degrees.to_radians()).times(4000.0)
     expect Shape.of(seated).edge(0).minus(long_side).length() < 1.5
@@ -45,20 +36,20 @@ test "a grain is tried at angles that are spread evenly around a whole turn" (an
 
 test "a grain slides aside to get past a wall" {
   var built = Case(straight())
-  wall = block(-2200, 2004, 2000, 2000)
-  built.cement(Grain { number: 0, mineral: :slate, outline: wall }, wall)
-  seated = Notch(built, straight().frame(0.0), 3000.0).push_in(block(0, 0, 1000, 1000), 0.0)
+  wall = block_around(-2200, 2004, 2000, 2000)
+  lay(edit built, wall)
+  seated = Notch(built, straight().frame(0.0), 3000.0).push_in(block_around(0, 0, 1000, 1000), 0.0)
   expect seated.bounds.left == -196 and seated.bounds.bottom == 4
 }
 
 test "a grain on a slope comes to rest straight out from the bottom of the notch" {
   side = each(-1, 1)
-  corners = [(0, 4), (4000, 4004), (0, 8004), (-4000, 4004)]
-  diamond = Outline(corners.map(((x, y)) => Point { x, y }))
+  diamond = polygon([(0, 4), (4000, 4004), (0, 8004), (-4000, 4004)])
   var built = Case(straight())
-  built.cement(Grain { number: 0, mineral: :slate, outline: diamond }, diamond)
+  lay(edit built, diamond)
   notch = Notch(built, straight().frame(F64(side) * 0.05, 6004.0), 3000.0)
-  expect notch.push_in(block(0, 0, 1000, 500), 0.0) == block(side * 2756, 6760, 1000, 500)
+  expect notch.push_in(block_around(0, 0, 1000, 500), 0.0)
+    == block_around(side * 2756, 6760, 1000, 500)
 }
 
 test "any grain that's pushed in can be cemented there" (seed: Int, turns: [u8; 12], lap: i8) {
@@ -96,22 +87,22 @@ test "a grain is seated at the nearest place that's free" (seed: Int, turns: [u8
 
 test "slack is the share of a grain's sides that's open" {
   notch = slot(0.0)
-  expect notch.slack(block(0, 20_000, 1000, 1000)) == 1_000_000
+  expect notch.slack(block_around(0, 20_000, 1000, 1000)) == 1_000_000
 
   // This fills the slot, so only its top is open.
-  filling = notch.slack(block(0, 1500, 1496, 1496))
+  filling = notch.slack(block_around(0, 1500, 1496, 1496))
   expect 250_000 < filling < 255_000
-  expect filling < notch.slack(block(0, 1500, 1200, 1496))
+  expect filling < notch.slack(block_around(0, 1500, 1200, 1496))
 }
 
 test "a grain at the very side of a notch feels a speck at the end of its reach" {
   side = each(-1, 1)
-  speck = block(side * 7250, 354, 50, 350)
+  speck = block_around(side * 7250, 354, 50, 350)
   var built = Case(straight())
-  built.cement(Grain { number: 0, mineral: :slate, outline: speck }, speck)
+  lay(edit built, speck)
 
   // Its center is half its width to the side, and a gap counts for up to 1,273 micrometers.
-  seated = block(side * 3000, 1504, 3000, 1500)
+  seated = block_around(side * 3000, 1504, 3000, 1500)
   notch = Notch(built, straight().frame(0.0), Shape.of(seated).diameter())
   gap = plain.average_gap(seated, plain.obstacles_in(built))
   expect gap < plain.average_gap(seated, plain.obstacles_in(Case(straight()))) - 0.002
@@ -121,13 +112,13 @@ test "a grain at the very side of a notch feels a speck at the end of its reach"
 test "a grain is shut out if the disc inside it is too high, or would pass the mouth" {
   // The square can only sit on the blocks, with its center 6 mm up and its top 8 mm up.
   notch = slot(each(0.0, 0.5))
-  square = block(0, 0, 2000, 2000)
+  square = block_around(0, 0, 2000, 2000)
   expect notch.shuts_out(square, top: 5000.0, mouth: 50_000.0)
   expect notch.shuts_out(square, top: 50_000.0, mouth: 7000.0)
   expect not notch.shuts_out(square, top: 6008.0, mouth: 8008.0)
 
   // This one drops into the slot, if it's turned.
-  expect not notch.shuts_out(block(0, 0, 2000, 1000), top: 2008.0, mouth: 4008.0)
+  expect not notch.shuts_out(block_around(0, 0, 2000, 1000), top: 2008.0, mouth: 4008.0)
 }
 
 // Each seat is given just the room that it needs, which is as hard as the test can be.

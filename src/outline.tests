@@ -1,8 +1,6 @@
-fn polygon(corners: [(Int, Int)]) -> Outline { Outline(corners.map(((x, y)) => Point { x, y })) }
+import ./fixtures { block, block_around, polygon }
 
-fn square(x: Int, y: Int, side: Int) -> Outline {
-  polygon([(x, y), (x + side, y), (x + side, y + side), (x, y + side)])
-}
+fn square(x: Int, y: Int, side: Int) -> Outline { block(x, y, side, side) }
 
 fn diamond(x: Int, y: Int, radius: Int) -> Outline {
   polygon([(x + radius, y), (x, y + radius), (x - radius, y), (x, y - radius)])
@@ -20,8 +18,8 @@ test "an outline inside another, or across it, isn't apart from it" {
   expect not are_apart(square(40, 40, 10), square(0, 0, 100))
 
   // Neither of these has a corner inside the other.
-  wide = polygon([(-50, -5), (50, -5), (50, 5), (-50, 5)])
-  tall = polygon([(-5, -50), (5, -50), (5, 50), (-5, 50)])
+  wide = block_around(0, 0, 50, 5)
+  tall = block_around(0, 0, 5, 50)
   expect not are_apart(wide, tall)
 }
 

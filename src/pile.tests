@@ -1,5 +1,5 @@
+import ./fixtures { block_around, slate }
 import ./grain { Gravel, Mineral }
-import ./outline { Outline, Point }
 
 test "the rejects make a mound that's wider than it's tall, and clear of the ground's ends" {
   gravel = Gravel { sizes: [2000, 5000, 9000], minerals: Mineral.all }
@@ -19,9 +19,8 @@ test "any number of rejects can be tipped out" (seed: Int, count: u8) {
 }
 
 test "a reject settles on its side" {
-  corners = [(-500, -3000), (500, -3000), (500, 3000), (-500, 3000)]
-  tilted = Shape.of(Outline(corners.map(((x, y)) => Point { x, y })))
+  tilted = Shape.of(block_around(0, 0, 500, 3000))
     .mapped(corner => corner.turned(shape.Vector.toward(30.0.to_radians())))
-  mound = tip([Grain { number: 0, mineral: :slate, outline: tilted.rounded() }], 6000, 6000)
+  mound = tip([slate(tilted.rounded())], 6000, 6000)
   expect mound.stones[0].place.here.bounds.top < 1010
 }

@@ -1,4 +1,4 @@
-import ./outline { Point }
+import ./fixtures { polygon }
 
 // Its ten columns are 1,000 apart, from x = -4,500 to x = 4,500.
 fn small_rim() -> Rim {
@@ -6,8 +6,7 @@ fn small_rim() -> Rim {
 }
 
 fn roof(left: Int, right: Int) -> Outline {
-  peak = Point { x: (left + right) / 2, y: (right - left) / 2 }
-  Outline([Point { x: left, y: 0 }, Point { x: right, y: 0 }, peak])
+  polygon([(left, 0), (right, 0), ((left + right) / 2, (right - left) / 2)])
 }
 
 test "a grain that crosses the seam raises the rim on both sides" {

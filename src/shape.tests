@@ -1,8 +1,6 @@
-fn polygon(corners: [(F64, F64)]) -> Shape {
-  Shape { corners: corners.map(((x, y)) => Vector { x, y }) }
-}
+import ./fixtures { block, polygon }
 
-fn triangle() -> Shape { polygon([(10.0, 10.0), (100.0, 10.0), (10.0, 130.0)]) }
+fn triangle() -> Shape { Shape.of(polygon([(10, 10), (100, 10), (10, 130)])) }
 
 expect triangle().center().minus(Vector { x: 40.0, y: 50.0 }).length() < 1e-9
 expect triangle().diameter() == 150.0
@@ -14,6 +12,5 @@ test "a quarter turn goes counterclockwise" {
 }
 
 test "the inner radius reaches the nearest edge" {
-  corners = [(-3.0, -2.0), (5.0, -2.0), (5.0, 4.0), (-3.0, 4.0)]
-  expect Shape { corners: corners.map(((x, y)) => Vector { x, y }) }.inner_radius() == 2.0
+  expect Shape.of(block(-3, -2, 8, 6)).inner_radius() == 2.0
 }
