@@ -14,7 +14,7 @@ pub fn Share.cell_among(self, count: Int) -> Int {
 }
 
 // An unbroken run of one mix up a column. It has the rows `from..to`, counted from the tail.
-pub data Stretch { mix: Char, from: Int, to: Int }
+pub data Stretch { symbol: Char, from: Int, to: Int }
 
 // The columns go from left to right, and each goes from the tail to the mouth.
 pub data Chart { columns: List<List<Char>> }
@@ -33,11 +33,11 @@ pub fn Chart.of_rows(rows: [List<Char>]) -> Chart {
 }
 
 // Returns the chart of a case that's all one mix.
-pub fn Chart.filled(mix: Char) -> Chart { Chart { columns: [[mix]] } }
+pub fn Chart.filled(symbol: Char) -> Chart { Chart { columns: [[symbol]] } }
 
 pub fn Chart.row_count(self) -> Int { @columns[0].size }
 
-pub fn Chart.has(self, mix: Char) -> Bool { @columns.any(cells => cells.has(mix)) }
+pub fn Chart.has(self, symbol: Char) -> Bool { @columns.any(cells => cells.has(symbol)) }
 
 // Returns the stretches from a point straight to the mouth.
 pub fn Chart.stretches(self, around: Share, along: Share) -> List<Stretch> {
@@ -48,12 +48,12 @@ pub fn Chart.stretches(self, around: Share, along: Share) -> List<Stretch> {
     and result[0].from == along.cell_among(cells.size)
     and result[result.size - 1].to == cells.size
   claim every at in 1..result.size {
-    result[at].from == result[at - 1].to and result[at].mix != result[at - 1].mix
+    result[at].from == result[at - 1].to and result[at].symbol != result[at - 1].symbol
   }
 
   claim every stretch in result {
     0 <= stretch.from < stretch.to <= cells.size
-      and every row in stretch.from..stretch.to { cells[row] == stretch.mix }
+      and every row in stretch.from..stretch.to { cells[row] == stretch.symbol }
   }
 
   column = @columns[around.cell_among(@columns.size)]
@@ -61,7 +61,7 @@ pub fn Chart.stretches(self, around: Share, along: Share) -> List<Stretch> {
   while from < column.size {
     var to = from + 1
     while to < column.size and column[to] == column[from] { to += 1 }
-    found.push(Stretch { mix: column[from], from, to })
+    found.push(Stretch { symbol: column[from], from, to })
     from = to
   }
 

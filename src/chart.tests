@@ -4,7 +4,7 @@ pub fn chart_of(rows: Str) -> Chart { Chart.of_rows(rows.words().map(row => row.
 fn above(rows: Str, around: Int, along: Int) -> Text {
   found =
     chart_of(rows).stretches(Share { part: around, whole: 12 }, Share { part: along, whole: 12 })
-  found.map(stretch => "{stretch.mix}{stretch.from}-{stretch.to}").join(" ")
+  found.map(stretch => "{stretch.symbol}{stretch.from}-{stretch.to}").join(" ")
 }
 
 test "the top row is at the mouth, and the first column is at the left" {

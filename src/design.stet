@@ -1,15 +1,13 @@
 // Reads a design file, which has mixes, a blank line and a chart.
 import ./chart { Chart }
-import ./grain { Gravel }
+import ./grain { Mix }
 import ./options { Minerals, Sizes }
 
 // This has just the mixes that the chart uses, in the file's order.
-pub data Design { mixes: List<Gravel>, chart: Chart } where mixes.size > 0
+pub data Design { mixes: List<Mix>, chart: Chart } where mixes.size > 0
 
 // Returns the design of a case that's all one mix.
-pub fn Design.plain(mix: Gravel) -> Design {
-  Design { mixes: [mix], chart: Chart.filled(mix.symbol) }
-}
+pub fn Design.plain(mix: Mix) -> Design { Design { mixes: [mix], chart: Chart.filled(mix.symbol) } }
 
 pub type Flaw = no_chart | bad_line(number: Int, problem: Text)
 
@@ -22,7 +20,7 @@ pub Flaw is Shown {
   }
 }
 
-fn read_mix(line: Str, number: Int, tail_mm: Int) -> Gravel {
+fn read_mix(line: Str, number: Int, tail_mm: Int) -> Mix {
   [symbol_word, size_list, mineral_list] = line.words().list() else fail Flaw.bad_line(
     number,
     "a mix must be a symbol, sizes and minerals, as in # 3,4 quartz",
@@ -38,12 +36,12 @@ fn read_mix(line: Str, number: Int, tail_mm: Int) -> Gravel {
 
   minerals =
     Minerals.read(mineral_list) else fail Flaw.bad_line(number, "minerals {Minerals.misfit}")
-  Gravel { sizes: sizes.micrometers, minerals: minerals.kinds, symbol }
+  Mix { sizes: sizes.micrometers, minerals: minerals.kinds, symbol }
 }
 
 const bad_symbol = "a symbol must be one printable ASCII character"
 
-fn defines(mixes: [Gravel], symbol: Char) -> Bool { mixes.any(mix => mix.symbol == symbol) }
+fn defines(mixes: [Mix], symbol: Char) -> Bool { mixes.any(mix => mix.symbol == symbol) }
 
 fn is_blank(line: Str) -> Bool { line.trim().is_empty() }
 
@@ -51,7 +49,7 @@ fn is_blank(line: Str) -> Bool { line.trim().is_empty() }
 pub fn read(text: Str, tail_mm: Int) -> Design {
   lines = text.lines()
   gap = lines.find_where(line => is_blank(line)) else lines.size
-  var mixes = List<Gravel>()
+  var mixes = List<Mix>()
   for at, line in lines[..gap] {
     mix = read_mix(line, at + 1, tail_mm)
     if defines(mixes, mix.symbol) {

@@ -7,9 +7,9 @@ const sample = ". 3,4.5 basalt,slate\n# 3 quartz\no 9,13 garnet\n\n..#\noo.\n"
 test "a design has its mixes, and its chart with the last row at the tail" {
   expect read(sample, 160) == Design {
     mixes: [
-      Gravel { symbol: '.', sizes: [3000, 4500], minerals: [:basalt, :slate] },
-      Gravel { symbol: '#', sizes: [3000], minerals: [:quartz] },
-      Gravel { symbol: 'o', sizes: [9000, 13_000], minerals: [:garnet] },
+      Mix { symbol: '.', sizes: [3000, 4500], minerals: [:basalt, :slate] },
+      Mix { symbol: '#', sizes: [3000], minerals: [:quartz] },
+      Mix { symbol: 'o', sizes: [9000, 13_000], minerals: [:garnet] },
     ],
     chart: Chart { columns: [['o', '.'], ['o', '.'], ['.', '#']] },
   }

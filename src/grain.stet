@@ -20,24 +20,24 @@ pub table Mineral | fewest_corners: Int | most_corners: Int | slimness: Int {
 }
 
 // The symbol of the only mix, when there's no design.
-pub const plain_mix: Char = '.'
+pub const plain_symbol: Char = '.'
 
-// The outline has its center of mass at the origin. `mix` is the symbol of its gravel.
-pub data Grain { number: Int, mineral: Mineral, outline: Outline, mix: Char = plain_mix }
+// The outline has its center of mass at the origin. The symbol is that of its mix.
+pub data Grain { number: Int, mineral: Mineral, outline: Outline, symbol: Char = plain_symbol }
 
-// What a mix is made of. The sizes are in micrometers. An entry that's repeated is drawn that much
-// more often.
-pub data Gravel { sizes: List<Int>, minerals: List<Mineral>, symbol: Char = plain_mix }
+// The kinds of grain that go by one symbol. The sizes are in micrometers. An entry that's repeated
+// is drawn that much more often.
+pub data Mix { sizes: List<Int>, minerals: List<Mineral>, symbol: Char = plain_symbol }
   where sizes.size > 0, minerals.size > 0
 
-pub fn Gravel.smallest(self) -> Int { @sizes.min() else panic("gravel has a size") }
+pub fn Mix.smallest(self) -> Int { @sizes.min() else panic("a mix has a size") }
 
-pub fn Gravel.largest(self) -> Int { @sizes.max() else panic("gravel has a size") }
+pub fn Mix.largest(self) -> Int { @sizes.max() else panic("a mix has a size") }
 
 // The grain is convex, belongs to this mix, and has one of its sizes and one of its minerals.
-pub spec fn Gravel.allows(self, made: Grain) -> Bool {
+pub spec fn Mix.allows(self, made: Grain) -> Bool {
   form.is_convex(made.outline)
-    and made.mix == @symbol
+    and made.symbol == @symbol
     and @minerals.has(made.mineral)
     and any size in @sizes { form.has_size(made.outline, size) }
 }
@@ -61,7 +61,7 @@ fn chip(edit rng: random.Rng, mineral: Mineral) -> Shape {
 }
 
 // A grain depends only on the seed and its number, so a larger heap begins with the smaller one.
-pub fn Gravel.grain(self, seed: Int, number: Int) -> Grain {
+pub fn Mix.grain(self, seed: Int, number: Int) -> Grain {
   claim @allows(result) and result.number == number
 
   var rng = random.stream(seed, number)
@@ -75,11 +75,11 @@ pub fn Gravel.grain(self, seed: Int, number: Int) -> Grain {
   made = rough.mapped(it => it.minus(center).times(scale)).rounded()
   if not form.has_no_dent(made) { panic("a new grain isn't convex") }
   if not form.fits_size(made, size) { panic("a new grain is the wrong size") }
-  Grain { number, mineral, outline: made, mix: @symbol }
+  Grain { number, mineral, outline: made, symbol: @symbol }
 }
 
 // The grains are numbered from `first`.
-pub fn Gravel.heap_of(self, count: Size, seed: Int, first: Size = 0) -> List<Grain> {
+pub fn Mix.heap_of(self, count: Size, seed: Int, first: Size = 0) -> List<Grain> {
   claim result.size == count
   claim every at, made in result { @allows(made) and made.number == first + at }
 
@@ -87,7 +87,7 @@ pub fn Gravel.heap_of(self, count: Size, seed: Int, first: Size = 0) -> List<Gra
 }
 
 // Returns the smallest heap whose grains add up to this many square micrometers.
-pub fn Gravel.heap_covering(self, area: Int, seed: Int) -> List<Grain> {
+pub fn Mix.heap_covering(self, area: Int, seed: Int) -> List<Grain> {
   claim every at, made in result { @allows(made) and made.number == at }
 
   var heap = List<Grain>(), covered = 0

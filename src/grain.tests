@@ -17,7 +17,7 @@ test "a grain is convex, centered, and of the chosen size and mineral" (
   size: GrainSize,
   mineral: Mineral,
 ) {
-  for made in Gravel { sizes: [size], minerals: [mineral] }.heap_of(20, seed) {
+  for made in Mix { sizes: [size], minerals: [mineral] }.heap_of(20, seed) {
     across = Shape.of(made.outline).diameter()
     expect is_convex(made.outline) and made.mineral == mineral
     expect 0.8 * F64(size) <= across <= F64(size)
@@ -25,8 +25,8 @@ test "a grain is convex, centered, and of the chosen size and mineral" (
   }
 }
 
-fn mixed() -> Gravel {
-  Gravel { sizes: [2000, 9000], minerals: [:slate, :slate, :garnet] }
+fn mixed() -> Mix {
+  Mix { sizes: [2000, 9000], minerals: [:slate, :slate, :garnet] }
 }
 
 test "a heap has every choice, and more of one that's repeated" {

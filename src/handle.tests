@@ -72,10 +72,10 @@ test "a full case with a handle keeps the rules" with scenarios {
   set_time_limit(120s)
   tube = Measures { tail: 40, mouth: each(40, 60, 100), length: 30 }
   width = each(1, 7, 20)
-  gravel = each("--sizes 3,4,10", "--design design.txt")
+  mixes = each("--sizes 3,4,10", "--design design.txt")
   with_tool(() => {
     write_file("design.txt", "a 4 slate\nb 3,10 quartz\n\nab\nba\n")
-    audit_handle(tube, width, "{gravel} --handful 3 --angles 4")
+    audit_handle(tube, width, "{mixes} --handful 3 --angles 4")
   })
 }
 

@@ -1,7 +1,7 @@
 // Builds a case as a larva does, one grain at a time.
 import ./casing { Case }
 import ./chart { Chart, Share, Stretch }
-import ./grain { Grain, plain_mix }
+import ./grain { Grain, plain_symbol }
 import ./notch { Notch }
 import ./outline { Outline }
 import ./quarry { Quarry }
@@ -30,29 +30,29 @@ fn stays_below_mouth(on: Tube, spot: Outline) -> Bool {
 }
 
 // Returns where the first few grains of a mix are, among those at `from..to`.
-fn positions_of(heap: [Grain], mix: Char, from: Int, to: Int, most: Int) -> List<Int> {
+fn positions_of(heap: [Grain], symbol: Char, from: Int, to: Int, most: Int) -> List<Int> {
   require 0 <= from <= to <= heap.size, most >= 0
-  claim result.size == min(most, heap[from..to].count(loose => loose.mix == mix))
+  claim result.size == min(most, heap[from..to].count(loose => loose.symbol == symbol))
   claim every at, position in result {
     from <= position < to
-      and heap[position].mix == mix
+      and heap[position].symbol == symbol
       and every other in 0..at { result[other] < position }
   }
 
   var found = List<Int>()
   for position in from..to {
     // No grain of the mix has been skipped so far.
-    invariant found.size == heap[from..position].count(loose => loose.mix == mix)
+    invariant found.size == heap[from..position].count(loose => loose.symbol == symbol)
       and found.size <= most
 
     if found.size == most { break }
-    if heap[position].mix == mix { found.push(position) }
+    if heap[position].symbol == symbol { found.push(position) }
   }
 
   found
 }
 
-pub const plain_chart = Chart.filled(plain_mix)
+pub const plain_chart = Chart.filled(plain_symbol)
 
 pub type Larva {
   pub readonly case: Case,
@@ -60,11 +60,12 @@ pub type Larva {
   edge: Rim,
   pub readonly habits: Habits,
   pub readonly chart: Chart,
-  // The larva works through each mix from this place in the heap, and wraps around, so every grain
-  // gets its turn. A mix that it hasn't tried yet starts at 0.
+  // By symbol, where each mix's next handful starts in the heap. It starts over at the end, so
+  // every grain gets its turn. A mix that it hasn't tried yet starts at 0.
   next: Map<Char, Size> = Map(),
-  // The larva has stopped, since it needed a handful of this mix and there was none.
-  pub readonly empty_mix: Char? = none,
+  // The larva has stopped, since it needed a handful of the mix with this symbol and there was
+  // none.
+  pub readonly ran_out_of: Char? = none,
   // The grains that have been added to the first heap.
   pub readonly replacements: ProofOnly<List<Grain>> = proof_only([]),
 }
@@ -84,23 +85,23 @@ fn Larva.new(
 }
 
 // Returns the positions in the heap of the grains of a mix whose turn it is.
-fn Larva.handful(self, mix: Char) -> List<Int> {
-  claim result.size == min(@habits.handful, @heap.count(loose => loose.mix == mix))
+fn Larva.handful(self, symbol: Char) -> List<Int> {
+  claim result.size == min(@habits.handful, @heap.count(loose => loose.symbol == symbol))
   claim every at, position in result {
     0 <= position < @heap.size
-      and @heap[position].mix == mix
+      and @heap[position].symbol == symbol
       and every other in 0..at { result[other] != position }
   }
 
-  start = @next.get(mix) else 0
-  ahead = positions_of(@heap, mix, start, @heap.size, most: @habits.handful)
-  ahead + positions_of(@heap, mix, 0, start, most: @habits.handful - ahead.size)
+  start = @next.get(symbol) else 0
+  ahead = positions_of(@heap, symbol, start, @heap.size, most: @habits.handful)
+  ahead + positions_of(@heap, symbol, 0, start, most: @habits.handful - ahead.size)
 }
 
 // Returns the notch at a column, with all that the mix's handful could run into there.
-fn Larva.notch_at(self, column: Int, mix: Char) -> Notch {
+fn Larva.notch_at(self, column: Int, symbol: Char) -> Notch {
   var widest = 0.0
-  for at in @handful(mix) { widest = max(widest, Shape.of(@heap[at].outline).diameter()) }
+  for at in @handful(symbol) { widest = max(widest, Shape.of(@heap[at].outline).diameter()) }
 
   Notch(@case, @edge.frame(column), widest)
 }
@@ -134,14 +135,14 @@ fn Larva.is_too_large(self, heap_index: Int, target: Notch, stretch: Stretch) ->
 fn Larva.try_handful(self, target: Notch, stretch: Stretch) -> List<Fit> {
   // Each fit is a seat of its own grain, and has that seat's score.
   claim every fit in result {
-    @handful(stretch.mix).has(fit.heap_index)
+    @handful(stretch.symbol).has(fit.heap_index)
       and target.seats(@heap[fit.heap_index].outline, @habits.angles).has(fit.spot)
       and has_room(@case.tube, @chart, stretch, fit.spot)
       and fit.slack == target.slack(fit.spot)
   }
 
   // No other seat is left out, unless its grain was found to be too large.
-  claim every at in @handful(stretch.mix) {
+  claim every at in @handful(stretch.symbol) {
     every spot in target.seats(@heap[at].outline, @habits.angles) {
       if has_room(@case.tube, @chart, stretch, spot) and not @is_too_large(at, target, stretch) {
         any fit in result { fit.spot == spot }
@@ -150,7 +151,7 @@ fn Larva.try_handful(self, target: Notch, stretch: Stretch) -> List<Fit> {
   }
 
   var fits = List<Fit>()
-  held = @handful(stretch.mix)
+  held = @handful(stretch.symbol)
   for done, heap_index in held {
     // No seat has been left out so far. Without this, the proof takes a long search.
     invariant every at in held[..done] {
@@ -177,21 +178,22 @@ pub spec fn Larva.copies_of(self, one: Grain) -> Int {
   @case.stones.count(stone => stone.grain == one) + @heap.count(loose => loose == one)
 }
 
-spec fn Larva.loose_of(self, mix: Char) -> Int { @heap.count(loose => loose.mix == mix) }
+spec fn Larva.loose_of(self, symbol: Char) -> Int { @heap.count(loose => loose.symbol == symbol) }
 
 // Going from `before` to this took no grain from the heap but the one that was cemented, if any.
 spec fn Larva.is_a_step_from(self, before: Larva) -> Bool {
   added = @case.stones.get(before.case.stones.size)
   @case.stones.size + @heap.size == before.case.stones.size + before.heap.size
     and (every one: Grain { @copies_of(one) == before.copies_of(one) })
-    and every mix: Char {
-      before.loose_of(mix) == @loose_of(mix) + if added?.grain.mix == mix { 1 } else { 0 }
+    and every symbol: Char {
+      before.loose_of(symbol)
+        == @loose_of(symbol) + if added?.grain.symbol == symbol { 1 } else { 0 }
     }
 }
 
 // Ends the turn of a mix's handful, and moves the grain that fits best from the heap to the case.
 // Returns false if there's no fit.
-fn Larva.fill(edit self, mix: Char, fits: [Fit]) -> Bool {
+fn Larva.fill(edit self, symbol: Char, fits: [Fit]) -> Bool {
   proved require every fit in fits { stays_below_mouth(@case.tube, fit.spot) }
   claim @is_a_step_from(old self)
   claim result == not fits.is_empty()
@@ -205,7 +207,7 @@ fn Larva.fill(edit self, mix: Char, fits: [Fit]) -> Bool {
     }
   }
 
-  @next[mix] = 1 + (@handful(mix).last() else panic("none was tried"))
+  @next[symbol] = 1 + (@handful(symbol).last() else panic("none was tried"))
   best = snuggest(fits) else return false
   chosen = @heap.remove(best.heap_index)
   for _, edit place in @next {
@@ -223,7 +225,7 @@ fn Larva.try_stretch(edit self, column: Int, stretch: Stretch) -> Bool {
   proved require @edge.deepest_notch() == column
 
   spec before = old self
-  spec target = before.notch_at(column, stretch.mix)
+  spec target = before.notch_at(column, stretch.symbol)
   spec count = before.case.stones.size
 
   // A handful with no fit only loses its turn.
@@ -233,9 +235,9 @@ fn Larva.try_stretch(edit self, column: Int, stretch: Stretch) -> Bool {
   // What's cemented is one of the handful, seated in this notch, and there's room for it.
   claim @case.stones.size == if result { count + 1 } else { count }
   claim if @case.stones.get(count) is some(added) {
-    added.grain.mix == stretch.mix
+    added.grain.symbol == stretch.symbol
       and has_room(@case.tube, @chart, stretch, added.place.here)
-      and any at in before.handful(stretch.mix) {
+      and any at in before.handful(stretch.symbol) {
         added.grain == before.heap[at]
           and target.seats(before.heap[at].outline, @habits.angles).has(added.place.here)
       }
@@ -243,7 +245,7 @@ fn Larva.try_stretch(edit self, column: Int, stretch: Stretch) -> Bool {
 
   // If any that wasn't found too large has a seat with room, then one is cemented, and no such seat
   // is snugger.
-  claim every at in before.handful(stretch.mix) {
+  claim every at in before.handful(stretch.symbol) {
     every spot in target.seats(before.heap[at].outline, @habits.angles) {
       if has_room(@case.tube, @chart, stretch, spot)
           and not before.is_too_large(at, target, stretch) {
@@ -253,7 +255,7 @@ fn Larva.try_stretch(edit self, column: Int, stretch: Stretch) -> Bool {
     }
   }
 
-  @fill(stretch.mix, @try_handful(@notch_at(column, stretch.mix), stretch))
+  @fill(stretch.symbol, @try_handful(@notch_at(column, stretch.symbol), stretch))
 }
 
 // Takes one turn: cements a grain in the notch, or closes it, or finds a mix empty.
@@ -275,10 +277,10 @@ fn Larva.work(edit self, column: Int) {
   }
 
   // The larva only stops for the mix of the stretch whose turn it is.
-  claim if @empty_mix != old @empty_mix {
+  claim if @ran_out_of != old @ran_out_of {
     above.get(Larva.try_stretch.calls.size) is some(needed)
-      and @empty_mix == needed.mix
-      and @loose_of(needed.mix) == 0
+      and @ran_out_of == needed.symbol
+      and @loose_of(needed.symbol) == 0
       and identical(@edge, old @edge)
       and @case.stones.size == count
   }
@@ -289,7 +291,8 @@ fn Larva.work(edit self, column: Int) {
   claim @case.stones.size <= count + 1
   claim if @case.stones.get(count) is some(added) {
     any stretch in above {
-      added.grain.mix == stretch.mix and has_room(@case.tube, @chart, stretch, added.place.here)
+      added.grain.symbol == stretch.symbol
+        and has_room(@case.tube, @chart, stretch, added.place.here)
     }
   }
 
@@ -300,8 +303,8 @@ fn Larva.work(edit self, column: Int) {
     invariant identical(self, Larva { ..old self, next: @next })
     invariant Larva.try_stretch.calls.size == at and not Larva.try_stretch returned true
 
-    width = @handful(stretch.mix).map(held => @heap[held].outline.bounds.width()).min() else {
-      @empty_mix = stretch.mix
+    width = @handful(stretch.symbol).map(held => @heap[held].outline.bounds.width()).min() else {
+      @ran_out_of = stretch.symbol
       return
     }
 
@@ -319,15 +322,15 @@ fn Larva.work(edit self, column: Int) {
 }
 
 // Adds a new grain of a mix to the end of the heap.
-fn Larva.replace(edit self, mix: Char, source: Quarry) {
+fn Larva.replace(edit self, symbol: Char, source: Quarry) {
   claim @heap.last() is some(added)
     and @heap == old @heap + [added]
     and @replacements == old @replacements + [added]
     and source.allows(added)
-    and added.mix == mix
+    and added.symbol == symbol
     and added.number == @case.stones.size + (old @heap).size
 
-  fresh = source.grain(mix, number: @case.stones.size + @heap.size)
+  fresh = source.grain(symbol, number: @case.stones.size + @heap.size)
   @replacements = proof_only(@replacements + [fresh])
   @heap.push(fresh)
 }
@@ -352,13 +355,14 @@ pub fn build(
   }
 
   // With a source, a mix can only be empty if it always was.
-  claim if source is not none and result.empty_mix is some(mix) {
-    every loose in heap { loose.mix != mix }
+  claim if source is not none and result.ran_out_of is some(symbol) {
+    every loose in heap { loose.symbol != symbol }
   }
 
   claim result.case.tube == on and result.habits == habits and result.chart == chart
-  claim match result.empty_mix {
-    some(mix) => not result.has_finished() and every loose in result.heap { loose.mix != mix }
+  claim match result.ran_out_of {
+    some(symbol) => not result.has_finished()
+      and every loose in result.heap { loose.symbol != symbol }
     none => result.has_finished()
   }
 
@@ -367,7 +371,7 @@ pub fn build(
   claim never uses Rim.seal except [Larva.work]
 
   var builder = Larva(on, copy heap, habits, smallest_grain, chart)
-  while builder.empty_mix is none and builder.edge.deepest_notch() is some(column) {
+  while builder.ran_out_of is none and builder.edge.deepest_notch() is some(column) {
     invariant every one: Grain {
       builder.copies_of(one)
         == heap.count(loose => loose == one) + builder.replacements.count(loose => loose == one)
@@ -376,19 +380,19 @@ pub fn build(
     invariant builder.case.stones.size + builder.heap.size == heap.size + builder.replacements.size
 
     invariant if source is not none {
-      every mix: Char {
-        builder.loose_of(mix) == heap.count(loose => loose.mix == mix)
+      every symbol: Char {
+        builder.loose_of(symbol) == heap.count(loose => loose.symbol == symbol)
       }
     }
 
-    invariant if builder.empty_mix is some(mix) {
-      not builder.has_finished() and builder.loose_of(mix) == 0
+    invariant if builder.ran_out_of is some(symbol) {
+      not builder.has_finished() and builder.loose_of(symbol) == 0
     }
 
     count = builder.case.stones.size
     builder.work(column)
     if source is some(pit) and builder.case.stones.get(count) is some(added) {
-      builder.replace(added.grain.mix, pit)
+      builder.replace(added.grain.symbol, pit)
     }
   }
 

@@ -1,59 +1,59 @@
 import random
 import ./chart { chart_of }
 import ./fixtures { block_around, polygon, slate }
-import ./grain { Gravel, Mineral }
+import ./grain { Mix, Mineral }
 import ./plain
 
 fn cone() -> Tube { Tube { tail: 30_000, mouth: 45_000, length: 20_000 } }
 
-fn gravel() -> Gravel { Gravel { sizes: [2000, 4000, 7000], minerals: Mineral.all } }
+fn assorted() -> Mix { Mix { sizes: [2000, 4000, 7000], minerals: Mineral.all } }
 
 fn usual() -> Habits { Habits { handful: 6, angles: 12 } }
 
 // The only stretch when there's no design.
-const whole_length = Stretch { mix: plain_mix, from: 0, to: 1 }
+const whole_length = Stretch { symbol: plain_symbol, from: 0, to: 1 }
 
 fn coverage(builder: Larva) -> Int {
   100 * builder.case.stones.sum(stone => stone.place.here.area()) / builder.case.tube.area()
 }
 
 test "the larva fills the tube, and leaves the rest in the heap" {
-  builder = build(cone(), gravel().heap_of(150, 1), usual(), 2000)
+  builder = build(cone(), assorted().heap_of(150, 1), usual(), 2000)
   expect builder.has_finished() and coverage(builder) >= 70
   numbers = builder.case.stones.map(stone => stone.grain.number) + builder.heap.map(it => it.number)
   expect numbers.sorted() == List.filled_by(150, number => number)
 }
 
 test "trying more grains and angles makes a tighter case" {
-  heap = gravel().heap_of(150, 2)
+  heap = assorted().heap_of(150, 2)
   careless = build(cone(), heap, Habits { handful: 1, angles: 1 }, 2000)
   expect coverage(careless) + 5 < coverage(build(cone(), heap, usual(), 2000))
 }
 
 test "a small heap is used up, and leaves the case unfinished" {
   count = each(0, 1, 9)
-  builder = build(cone(), gravel().heap_of(count, 3), usual(), 2000)
+  builder = build(cone(), assorted().heap_of(count, 3), usual(), 2000)
   expect builder.case.stones.size == count and not builder.has_finished()
 }
 
 test "grains that are too large for the tube's length are all rejected" {
   short = Tube { tail: 30_000, mouth: 30_000, length: 300 }
-  builder = build(short, gravel().heap_of(20, 4), usual(), 2000)
+  builder = build(short, assorted().heap_of(20, 4), usual(), 2000)
   expect builder.heap.size == 20 and builder.has_finished()
 }
 
 test "each grain of the handful is tried at each angle, and the losers wait their turn" {
-  var builder = Larva(cone(), gravel().heap_of(8, 5), Habits { handful: 3, angles: 2 }, 2000)
-  fits = builder.try_handful(builder.notch_at(0, plain_mix), whole_length)
+  var builder = Larva(cone(), assorted().heap_of(8, 5), Habits { handful: 3, angles: 2 }, 2000)
+  fits = builder.try_handful(builder.notch_at(0, plain_symbol), whole_length)
   expect fits.map(fit => fit.heap_index) == [0, 0, 1, 1, 2, 2]
   expect fits[0].spot != fits[1].spot
-  expect builder.fill(plain_mix, fits)
-  expect builder.handful(plain_mix).map(at => builder.heap[at].number) == [3, 4, 5]
+  expect builder.fill(plain_symbol, fits)
+  expect builder.handful(plain_symbol).map(at => builder.heap[at].number) == [3, 4, 5]
 }
 
 test "a cemented grain is only turned and moved" (seed: Int) {
   quick = Habits { handful: 2, angles: 5 }
-  for stone in build(cone(), gravel().heap_of(10, seed), quick, 2000).case.stones {
+  for stone in build(cone(), assorted().heap_of(10, seed), quick, 2000).case.stones {
     loose = Shape.of(stone.grain.outline)
     placed = Shape.of(stone.place.here)
     expect placed.corners.size == loose.corners.size and stone.place.here.area() > 0
@@ -70,7 +70,7 @@ test "a cemented grain is only turned and moved" (seed: Int) {
 test "each grain goes over what was then the deepest notch" {
   tall = Tube { tail: 30_000, mouth: 45_000, length: 90_000 }
   var edge = Rim(tall, 2000)
-  for stone in build(tall, gravel().heap_of(80, 6), usual(), 2000).case.stones {
+  for stone in build(tall, assorted().heap_of(80, 6), usual(), 2000).case.stones {
     column = edge.deepest_notch() else panic("the case is unfinished")
     placed = Shape.of(stone.place.here)
     center = edge.frame(column).to_local(placed.center())
@@ -81,11 +81,11 @@ test "each grain goes over what was then the deepest notch" {
 
 test "each fit is as deep as it can go, and its score is the average gap around it" {
   on = each(cone(), Tube { tail: 30_000, mouth: 30_000, length: 20_000 })
-  mix = each(gravel(), Gravel { sizes: [1000, 1000, 7000], minerals: [:slate] })
+  mix = each(assorted(), Mix { sizes: [1000, 1000, 7000], minerals: [:slate] })
   var builder = Larva(on, mix.heap_of(40, 7), Habits { handful: 2, angles: 3 }, mix.smallest())
   while not builder.heap.is_empty() and builder.edge.deepest_notch() is some(column) {
     obstacles = plain.obstacles_in(builder.case)
-    for fit in builder.try_handful(builder.notch_at(column, plain_mix), whole_length) {
+    for fit in builder.try_handful(builder.notch_at(column, plain_symbol), whole_length) {
       expect not plain.has_deeper_seat(fit.spot, builder.edge.frame(column), obstacles)
       expect (F64(fit.slack) / 1e6 - plain.average_gap(fit.spot, obstacles)).abs() < 0.001
     }
@@ -95,19 +95,19 @@ test "each fit is as deep as it can go, and its score is the average gap around 
 }
 
 test "the larva sees all that a grain could feel from the far side of a notch" {
-  specks = Gravel { sizes: [1000], minerals: [:garnet] }.heap_of(60, 1)
+  specks = Mix { sizes: [1000], minerals: [:garnet] }.heap_of(60, 1)
   var builder = build(cone(), specks, Habits { handful: 1, angles: 1 }, 1000)
-  builder.heap = Gravel { sizes: [7000], minerals: [:garnet] }.heap_of(1, 1)
+  builder.heap = Mix { sizes: [7000], minerals: [:garnet] }.heap_of(1, 1)
   loose = Shape.of(builder.heap[0].outline)
   aside = Vector { x: each(-0.5, 0.5) * loose.diameter(), y: 0.0 }
   bottom = builder.edge.frame(100)
   spot = loose.mapped(corner => bottom.to_flat(corner.plus(aside))).rounded()
-  expect builder.notch_at(100, plain_mix).slack(spot)
+  expect builder.notch_at(100, plain_symbol).slack(spot)
     == Notch(builder.case, bottom, 1e9).slack(spot)
 }
 
 test "of two fits that score the same, the one that was tried first wins" {
-  spot = gravel().heap_of(1, 1)[0].outline
+  spot = assorted().heap_of(1, 1)[0].outline
   slacks = [9, 4, 7, 4]
   fits = List.filled_by(4, heap_index => Fit { heap_index, spot, slack: slacks[heap_index] })
   expect snuggest(fits)?.heap_index == 1
@@ -115,11 +115,11 @@ test "of two fits that score the same, the one that was tried first wins" {
 
 test "handfuls go through the heap in order, and start over at its end" (seed: Int) {
   handful = each(1, 3, 5)
-  var builder = Larva(cone(), gravel().heap_of(9, seed), Habits { handful, angles: 1 }, 2000)
+  var builder = Larva(cone(), assorted().heap_of(9, seed), Habits { handful, angles: 1 }, 2000)
   var queue = List.filled_by(9, number => number)
   while not queue.is_empty() and builder.edge.deepest_notch() is some(column) {
     tried = copy queue.first_items(handful)
-    expect builder.handful(plain_mix).map(at => builder.heap[at].number) == tried
+    expect builder.handful(plain_symbol).map(at => builder.heap[at].number) == tried
     builder.work(column)
     queue =
       (queue[tried.size..] + tried).filter(number => builder.heap.any(it => it.number == number))
@@ -150,8 +150,8 @@ test "a notch that nothing fits is closed for an eighth of the narrowest grain t
 // sits on the starting rim with its center w / 2 + 4 micrometers up.
 fn squares(kinds: [(Char, Int)]) -> List<Grain> {
   List.filled_by(kinds.size, number => {
-    (mix, width) = kinds[number]
-    Grain { ..slate(block_around(0, 0, width / 2, width / 2), number), mix }
+    (symbol, width) = kinds[number]
+    Grain { ..slate(block_around(0, 0, width / 2, width / 2), number), symbol }
   })
 }
 
@@ -186,7 +186,7 @@ test "a notch is closed only when its last stretch has failed" {
   (width, cemented): (Int, List<Int>) = each((11_000, [2]), (13_000, []))
   var builder = larva_for("c c c c b a", [('a', 9000), ('b', 9000), ('c', width)])
   builder.work(0)
-  expect builder.cemented() == cemented and builder.empty_mix is none
+  expect builder.cemented() == cemented and builder.ran_out_of is none
   expect (builder.edge.heights[0] == 12_000) == cemented.is_empty()
 }
 
@@ -201,13 +201,13 @@ test "the stretches start at the bottom of the notch, and not at its sides" {
 test "the larva stops at an empty mix, even if a later stretch has a fit" {
   var builder = larva_for("c c c c b a", [('a', 9000), ('c', 2000)])
   builder.work(0)
-  expect builder.empty_mix == 'b' and builder.heap.size == 2 and builder.edge.heights.max() == 0
+  expect builder.ran_out_of == 'b' and builder.heap.size == 2 and builder.edge.heights.max() == 0
 }
 
 test "an empty mix doesn't stop the larva until it's needed" {
   builder = larva_for("b a", [('a', 2000), ('a', 2000)])
   built = build(builder.case.tube, builder.heap, builder.habits, 3000, builder.chart)
-  expect built.cemented() == [0, 1] and built.empty_mix == 'a'
+  expect built.cemented() == [0, 1] and built.ran_out_of == 'a'
 }
 
 test "a notch isn't closed into a column that has other stretches" {
@@ -231,14 +231,14 @@ test "each mix keeps its own place in the order of handfuls" (seed: Int) {
   handful = each(1, 2, 5)
   var rng = random.new(seed), queues = Map<Char, List<Int>>()
   heap = squares(List.filled_by(24, _ => (['a', 'b'][rng.below(2)], 2000 * rng.between(1, 7))))
-  for loose in heap { queues.get_or_insert(loose.mix, []).push(loose.number) }
+  for loose in heap { queues.get_or_insert(loose.symbol, []).push(loose.number) }
   var builder = Larva(cone(), heap, Habits { handful, angles: 1 }, 2000, chart_of("ab ba ab"))
   while builder.edge.deepest_notch() is some(column) {
     stretches = builder.stretches(column, builder.edge.heights[column])
     stretch = stretches[rng.below(stretches.size)]
-    edit queue = queues.get_or_insert(stretch.mix, [])
+    edit queue = queues.get_or_insert(stretch.symbol, [])
     tried = copy queue.first_items(handful)
-    expect builder.handful(stretch.mix).map(at => builder.heap[at].number) == tried
+    expect builder.handful(stretch.symbol).map(at => builder.heap[at].number) == tried
     if tried.is_empty() { break }
     if not builder.try_stretch(column, stretch) { builder.edge.seal(column) }
     queue = (queue[tried.size..] + tried).filter(number => not builder.cemented().has(number))
@@ -248,8 +248,8 @@ test "each mix keeps its own place in the order of handfuls" (seed: Int) {
 test "with a source, pebbles fill a thin stripe and leave the heap as large as it was" {
   source = Quarry {
     mixes: [
-      Gravel { symbol: 'o', sizes: [7000], minerals: [:garnet] },
-      Gravel { symbol: '.', sizes: [3000], minerals: [:slate] },
+      Mix { symbol: 'o', sizes: [7000], minerals: [:garnet] },
+      Mix { symbol: '.', sizes: [3000], minerals: [:slate] },
     ],
     seed: 1,
   }
@@ -272,8 +272,8 @@ test "no fit is lost by passing over the grains that are too large" (seed: Int, 
   on = Tube { tail: 28_000, mouth: each(28_000, 52_000), length: 12_000 }
   source = Quarry {
     mixes: [
-      Gravel { symbol: 'o', sizes: [4000, 7000], minerals: Mineral.all },
-      Gravel { symbol: '.', sizes: [2000], minerals: Mineral.all },
+      Mix { symbol: 'o', sizes: [4000, 7000], minerals: Mineral.all },
+      Mix { symbol: '.', sizes: [2000], minerals: Mineral.all },
     ],
     seed,
   }
@@ -281,10 +281,11 @@ test "no fit is lost by passing over the grains that are too large" (seed: Int, 
   stripes = chart_of(List.filled_by(rows, row => ["o.", "..", "oo"][row % 3]).join(" "))
   var builder =
     Larva(on, source.heap_of([20, 100]), Habits { handful: 2, angles: 4 }, 2000, stripes)
-  while builder.empty_mix is none and builder.edge.deepest_notch() is some(column) {
+  while builder.ran_out_of is none and builder.edge.deepest_notch() is some(column) {
     for stretch in builder.stretches(column, builder.edge.heights[column]).first_items(2) {
-      target = builder.notch_at(column, stretch.mix)
-      spots = builder.handful(stretch.mix).flat_map(at => target.seats(builder.heap[at].outline, 4))
+      target = builder.notch_at(column, stretch.symbol)
+      spots =
+        builder.handful(stretch.symbol).flat_map(at => target.seats(builder.heap[at].outline, 4))
       expect builder.try_handful(target, stretch).map(fit => fit.spot)
         == spots.filter(spot => has_room(on, stripes, stretch, spot))
     }

@@ -18,9 +18,9 @@ import ./sheet
 const heap_percent = 110
 
 fn read_design(chosen: Options) -> Design {
-  claim if chosen.design is none { succeeds and result.mixes == [chosen.to_gravel()] }
+  claim if chosen.design is none { succeeds and result.mixes == [chosen.to_mix()] }
 
-  file = chosen.design else return Design.plain(chosen.to_gravel())
+  file = chosen.design else return Design.plain(chosen.to_mix())
 
   // A byte that isn't UTF-8 makes a bad line, which can then be named.
   design.read(io.read(file.path()).utf8_lossy(), chosen.tail)
@@ -73,7 +73,7 @@ fn build(chosen: Options, plan: Design) -> Larva uses nothing {
 
   // Unless the user counts out the grains, none of several mixes runs out.
   claim if chosen.grains is none and plan.mixes.size > 1 {
-    every mix in plan.mixes { result.empty_mix != mix.symbol }
+    every mix in plan.mixes { result.ran_out_of != mix.symbol }
   }
 
   on = chosen.to_tube()
@@ -140,13 +140,13 @@ fn percent_covered(built: Case) -> Int {
 fn warnings(builder: Larva, cleared: Cleared, chosen: Options, plan: Design) -> List<Text> {
   // Only a design gives its mixes names.
   has_design = chosen.design is not none
-  if builder.empty_mix is some(mix) {
-    return ["{if has_design { "mix {mix}" } else { "the heap" }} ran out before the mouth"]
+  if builder.ran_out_of is some(symbol) {
+    return ["{if has_design { "mix {symbol}" } else { "the heap" }} ran out before the mouth"]
   }
 
   var found = List<Text>()
   for mix in plan.mixes {
-    if has_design and not cleared.case.stones.any(stone => stone.grain.mix == mix.symbol) {
+    if has_design and not cleared.case.stones.any(stone => stone.grain.symbol == mix.symbol) {
       found.push("no grain of mix {mix.symbol} is in the case")
     }
   }

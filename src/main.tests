@@ -86,7 +86,7 @@ test "on the two mugs, most of the grains in every cell are of its own mix" {
     column = shape.whole(((center.x / 250_000.0 + 0.5) * F64(columns.size)).floor())
       .floor_mod(columns.size)
     row = shape.whole((center.y / 95_000.0 * F64(columns[0].size)).floor())
-    votes.get_or_insert((column, row), 0) += if stone.grain.mix == columns[column][row] {
+    votes.get_or_insert((column, row), 0) += if stone.grain.symbol == columns[column][row] {
       1
     } else {
       -1

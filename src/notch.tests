@@ -1,5 +1,5 @@
 import ./fixtures { block_around, lay, polygon }
-import ./grain { Gravel, Mineral }
+import ./grain { Mix, Mineral }
 import ./plain
 import ./rim { Rim }
 import ./tube { Tube }
@@ -54,9 +54,9 @@ test "a grain on a slope comes to rest straight out from the bottom of the notch
 
 test "any grain that's pushed in can be cemented there" (seed: Int, turns: [u8; 12], lap: i8) {
   cone = Tube { tail: 40_000, mouth: each(40_000, 70_000, 140_000), length: 50_000 }
-  gravel = Gravel { sizes: [1000, 4000, 10_000], minerals: Mineral.all }
+  mix = Mix { sizes: [1000, 4000, 10_000], minerals: Mineral.all }
   var built = Case(cone)
-  for at, loose in gravel.heap_of(turns.size, seed) {
+  for at, loose in mix.heap_of(turns.size, seed) {
     notch = Notch(built, cone.frame(F64(lap) / 256.0), 10_000.0)
     built.cement(loose, notch.push_in(loose.outline, F64(turns[at]) / 256.0))
   }
@@ -67,9 +67,9 @@ test "any grain that's pushed in can be cemented there" (seed: Int, turns: [u8; 
 test "a grain is seated at the nearest place that's free" (seed: Int, turns: [u8; 24]) {
   set_time_limit(120s)
   cone = Tube { tail: 20_000, mouth: each(20_000, 70_000), length: 50_000 }
-  gravel = Gravel { sizes: [1000, 1000, 2000, 5000], minerals: Mineral.all }
+  mix = Mix { sizes: [1000, 1000, 2000, 5000], minerals: Mineral.all }
   var built = Case(cone), edge = Rim(cone, 1000)
-  for at, loose in gravel.heap_of(turns.size, seed) {
+  for at, loose in mix.heap_of(turns.size, seed) {
     // Each grain goes beside the seam, so they pile up there and make notches of every kind.
     bottom = edge.frame((Int(turns[at]) % 31 - 15).floor_mod(edge.heights.size))
     notch = Notch(built, bottom, Shape.of(loose.outline).diameter())
@@ -128,7 +128,7 @@ test "a grain isn't shut out of a seat that it has" (seed: Int, turns: [u8; 40])
   cone = Tube { tail: 20_000 * scale, mouth: each(20_000, 120_000) * scale, length: 50_000 * scale }
   sizes = [1000, 1000, 1000, 2000, 5000].map(size => size * scale)
   var built = Case(cone), edge = Rim(cone, 1000 * scale)
-  for at, loose in Gravel { sizes, minerals: Mineral.all }.heap_of(turns.size, seed) {
+  for at, loose in Mix { sizes, minerals: Mineral.all }.heap_of(turns.size, seed) {
     bottom = edge.frame((Int(turns[at]) % 31 - 15).floor_mod(edge.heights.size))
     notch = Notch(built, bottom, Shape.of(loose.outline).diameter())
     spots = notch.seats(loose.outline, 12)

@@ -1,6 +1,6 @@
 // The command line. Every range is checked here.
 import cli
-import ./grain { Gravel, Mineral }
+import ./grain { Mix, Mineral }
 import ./larva { Habits }
 import ./outline { micrometers_per_mm }
 import ./shape { whole }
@@ -103,11 +103,11 @@ pub fn Options.to_tube(self) -> Tube {
   }
 }
 
-pub fn Options.to_gravel(self) -> Gravel {
+pub fn Options.to_mix(self) -> Mix {
   claim result.sizes == (@sizes else usual_sizes).micrometers
   claim result.minerals == (@minerals else usual_minerals).kinds
 
-  Gravel {
+  Mix {
     sizes: (@sizes else usual_sizes).micrometers,
     minerals: (@minerals else usual_minerals).kinds,
   }

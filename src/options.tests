@@ -31,7 +31,7 @@ test "the defaults are those in README.md" {
   expect usual.seed == 1 and usual.handle == 0
   expect usual.to_tube() == Tube { tail: 160_000, mouth: 250_000, length: 130_000 }
   expect usual.to_habits() == Habits { handful: 8, angles: 24 }
-  expect usual.to_gravel() == Gravel {
+  expect usual.to_mix() == Mix {
     sizes: [3000, 4000, 6000, 9000, 13_000],
     minerals: [:quartz, :granite, :sandstone, :jasper, :olivine, :slate],
   }
@@ -127,7 +127,7 @@ test "--handful says how many grains compete for each notch" with scenarios {
 
 test "--angles says how many ways a grain may face, evenly around a whole turn" with scenarios {
   angles = each(1, 2, 3)
-  loose = grain.Gravel { sizes: [6000], minerals: [:slate] }.heap_of(40, 1)
+  loose = grain.Mix { sizes: [6000], minerals: [:slate] }.heap_of(40, 1)
   with_tool(() => {
     var ways = Set<Int>()
     for placed in first_cemented("--minerals slate --handful 2 --angles {angles}") {

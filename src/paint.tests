@@ -1,4 +1,4 @@
-import ./grain { Gravel }
+import ./grain { Mix }
 import ./outline { Outline, Point }
 
 fn spots_in(svg: Str) -> List<Point> {
@@ -9,7 +9,7 @@ fn spots_in(svg: Str) -> List<Point> {
 }
 
 test "a grain's facets and markings stay on the grain" (seed: Int, mineral: Mineral) {
-  drawn = Gravel { sizes: [8000], minerals: [mineral] }.heap_of(1, seed)[0]
+  drawn = Mix { sizes: [8000], minerals: [mineral] }.heap_of(1, seed)[0]
   spots = spots_in(stone(drawn, Shape.of(drawn.outline), Vector { x: 0.0, y: 1.0 }).text())
   expect spots.size > 5 * drawn.outline.corners.size
   for spot in spots {
@@ -18,7 +18,7 @@ test "a grain's facets and markings stay on the grain" (seed: Int, mineral: Mine
 }
 
 test "each mineral has its own color, and its kind of markings" {
-  loose = Gravel { sizes: [8000], minerals: [:slate] }.heap_of(1, 1)[0]
+  loose = Mix { sizes: [8000], minerals: [:slate] }.heap_of(1, 1)[0]
   up = Vector { x: 0.0, y: 1.0 }
   pictures = Mineral.all.map(mineral => {
     stone(Grain { ..loose, mineral }, Shape.of(loose.outline), up).xml()

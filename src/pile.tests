@@ -1,9 +1,9 @@
 import ./fixtures { block_around, slate }
-import ./grain { Gravel, Mineral }
+import ./grain { Mix, Mineral }
 
 test "the rejects make a mound that's wider than it's tall, and clear of the ground's ends" {
-  gravel = Gravel { sizes: [2000, 5000, 9000], minerals: Mineral.all }
-  mound = tip(gravel.heap_of(each(60, 400), 1), 2000, 9000)
+  mix = Mix { sizes: [2000, 5000, 9000], minerals: Mineral.all }
+  mound = tip(mix.heap_of(each(60, 400), 1), 2000, 9000)
   boxes = mound.stones.map(stone => stone.place.here.bounds)
   some(left) = boxes.map(box => box.left).min() else panic("the mound has grains")
   some(right) = boxes.map(box => box.right).max() else panic("the mound has grains")
@@ -14,8 +14,8 @@ test "the rejects make a mound that's wider than it's tall, and clear of the gro
 }
 
 test "any number of rejects can be tipped out" (seed: Int, count: u8) {
-  gravel = Gravel { sizes: [1000, 30_000], minerals: Mineral.all }
-  expect tip(gravel.heap_of(count % 20, seed), 1000, 30_000).stones.size == count % 20
+  mix = Mix { sizes: [1000, 30_000], minerals: Mineral.all }
+  expect tip(mix.heap_of(count % 20, seed), 1000, 30_000).stones.size == count % 20
 }
 
 test "a reject settles on its side" {

@@ -33,7 +33,7 @@ test "the key, the captions and the summary count the grains that are drawn" wit
     "--tail 30 --mouth 40 --length 12 --handle 9",
   )
 
-  loose = grain.Gravel { sizes: [4000], minerals: [:slate, :quartz, :slate] }.heap_of(70, 9)
+  loose = grain.Mix { sizes: [4000], minerals: [:slate, :quartz, :slate] }.heap_of(70, 9)
   with_tool(() => {
     made = run_command("{tube} --sizes 4 --minerals slate,quartz,slate --grains 70 --seed 9")
     used = Set.of(audit.grains_in(made.stdout, "case").map(it => it.number))

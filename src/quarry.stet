@@ -1,7 +1,7 @@
 // Makes the grains of several mixes. They're numbered in the order that they're made.
-import ./grain { Grain, Gravel }
+import ./grain { Grain, Mix }
 
-pub data Quarry { mixes: List<Gravel>, seed: Int } where mixes.size > 0
+pub data Quarry { mixes: List<Mix>, seed: Int } where mixes.size > 0
 
 pub fn Quarry.smallest(self) -> Int {
   @mixes.map(mix => mix.smallest()).min() else panic("there's a mix")
@@ -17,7 +17,7 @@ pub spec fn Quarry.allows(self, made: Grain) -> Bool {
 }
 
 pub fn Quarry.grain(self, symbol: Char, number: Int) -> Grain {
-  claim @allows(result) and result.mix == symbol and result.number == number
+  claim @allows(result) and result.symbol == symbol and result.number == number
 
   mix = @mixes.first_where(mix => mix.symbol == symbol) else panic("no mix has this symbol")
   mix.grain(@seed, number)
@@ -29,7 +29,7 @@ pub fn Quarry.heap_of(self, counts: [Size]) -> List<Grain> {
   claim every at, made in result { @allows(made) and made.number == at }
   claim every at, mix in @mixes {
     if counts[at] > 0 {
-      any made in result { made.mix == mix.symbol }
+      any made in result { made.symbol == mix.symbol }
     }
   }
 
@@ -46,7 +46,7 @@ const spare_handfuls = 3
 
 // Returns how many grains of a mix to start with, if each that's cemented will be replaced. As many
 // are rejected in the end, and they may all be of the largest size, so the tube's area limits them.
-pub fn Quarry.stock_of(self, mix: Gravel, tube_area: Int, handful: Int) -> Size {
+pub fn Quarry.stock_of(self, mix: Mix, tube_area: Int, handful: Int) -> Size {
   claim result >= 1
 
   room = tube_area / @mixes.size / mix.largest().pow(2)

@@ -3,8 +3,8 @@ import ./shape { Shape }
 fn sand_and_pebbles() -> Quarry {
   Quarry {
     mixes: [
-      Gravel { symbol: 's', sizes: [2000, 1000], minerals: [:quartz] },
-      Gravel { symbol: 'p', sizes: [9000, 10_000], minerals: [:garnet] },
+      Mix { symbol: 's', sizes: [2000, 1000], minerals: [:quartz] },
+      Mix { symbol: 'p', sizes: [9000, 10_000], minerals: [:garnet] },
     ],
     seed: 3,
   }
@@ -12,13 +12,13 @@ fn sand_and_pebbles() -> Quarry {
 
 test "a heap has each mix's own grains, and no number twice" {
   heap = sand_and_pebbles().heap_of([2, 3])
-  expect heap.map(made => made.mix) == ['s', 's', 'p', 'p', 'p']
+  expect heap.map(made => made.symbol) == ['s', 's', 'p', 'p', 'p']
   expect heap.map(made => made.number) == [0, 1, 2, 3, 4]
   for made in heap {
-    is_pebble = made.mix == 'p'
+    is_pebble = made.symbol == 'p'
     expect (made.mineral == :garnet) == is_pebble
     expect (Shape.of(made.outline).diameter() > 2000.0) == is_pebble
-    expect made == sand_and_pebbles().grain(made.mix, made.number)
+    expect made == sand_and_pebbles().grain(made.symbol, made.number)
   }
 }
 
