@@ -117,13 +117,13 @@ the handle's strip trust the library's sine and cosine.
 
 **Checked on every run,** in exact arithmetic. It's proved that no grain gets past these checks. If
 one failed, the program would stop with a panic and no picture. That this never happens is only
-tested, and so are the starting rim's own shape and place.
+tested, and so are the collar's own shape and place.
 - Every grain is convex, and its longest measure is from 80% to 100% of one of its mix's sizes.
 - A grain in the case or the drawn heap is only turned and moved, and never flipped. No distance
   between two of its corners changes by more than 0.003 mm. Where it shows again across the seam,
   that copy matches it as closely.
-- No grain overlaps the starting rim or another grain, even across the seam.
-- No grain floats. Each is within 0.025 mm of the starting rim or an earlier grain.
+- No grain overlaps the collar or another grain, even across the seam.
+- No grain floats. Each is within 0.025 mm of the collar or an earlier grain.
 
 **Proved,** for any run that ends with a picture:
 - The larva uses the tube, handful, angles and chart that were asked for, and every grain has one of
@@ -149,7 +149,7 @@ tested, and so are the starting rim's own shape and place.
   below the mouth, with its center no higher than the stretch's top.
 - With `--handle`, no grain that stays has moved, or has any part inside the strip. With a handle of
   0, the case is left as it is.
-- A grain outside the strip stays if it's found to touch the starting rim or an earlier grain that
+- A grain outside the strip stays if it's found to touch the collar or an earlier grain that
   stays. That no touch is overlooked, and that the strip is no wider than was asked, are only
   tested.
 

@@ -130,8 +130,8 @@ fn Cone.lowest(self, grain: Polygon) -> F64 {
   }
 }
 
-// The starting rim is made of 48 straight pieces, whose ends stand a little above the true curve.
-fn Cone.is_on_rim(self, grain: Polygon) -> Bool {
+// The collar is made of 48 straight pieces, whose ends stand a little above the true curve.
+fn Cone.is_on_collar(self, grain: Polygon) -> Bool {
   @lowest(grain) <= 27.0 + @tail * @angle() * (0.505 / 48.0).powi(2) / 2.0
 }
 
@@ -142,7 +142,7 @@ pub fn Cone.fault_in(self, drawn: [Polygon]) -> Text? {
       return "grain {grain.number} is off the end of the tube"
     }
 
-    var is_resting = @is_on_rim(grain)
+    var is_resting = @is_on_collar(grain)
     for earlier in drawn[..at] {
       near = @beside(earlier, grain)
       if earlier.number == grain.number {
@@ -158,7 +158,7 @@ pub fn Cone.fault_in(self, drawn: [Polygon]) -> Text? {
 
     if not is_resting { return "grain {grain.number} floats" }
 
-    // Wherever a grain passes one edge of the picture, it has to come in at the other.
+    // Wherever a grain passes one side of the picture, it has to come in at the other.
     is_cut = grain.corners.any(spot => @laps(spot).abs() > 0.5)
       and grain.corners.any(spot => @laps(spot).abs() < 0.5)
     if is_cut and drawn.count(other => other.number == grain.number) != 2 {
@@ -169,7 +169,7 @@ pub fn Cone.fault_in(self, drawn: [Polygon]) -> Text? {
   none
 }
 
-// Returns a spot as it's seen from the starting rim at this lap, facing the mouth.
+// Returns a spot as it's seen from the tail at this lap, facing the mouth.
 fn Cone.seen_from(self, lap: F64, spot: Spot) -> Spot {
   if @angle() == 0.0 { return Spot { x: spot.x - lap * @tail, y: spot.y } }
   bearing = (@laps(spot) - lap) * @angle()
@@ -419,9 +419,9 @@ fn Line.box(self) -> Polygon {
   Polygon { number: 0, corners: corners.map(((x, y)) => Spot { x, y }) }
 }
 
-pub fn left_edge_of(svg: Str) -> F64 { numbers_in(between(svg, "viewBox='", "'"))[0] }
+pub fn left_side_of(svg: Str) -> F64 { numbers_in(between(svg, "viewBox='", "'"))[0] }
 
-// The cut runs along the collar's lower edge and back along the mouth, one whole lap each way.
+// The cut runs along the bottom of the collar and back along the mouth, one whole lap each way.
 fn Cone.is_cut_out_by(self, border: [Spot]) -> Bool {
   half = border.size / 2
   ends = [border[0], border[half - 1], border[half], border[border.size - 1]]

@@ -3,26 +3,26 @@
 import ./form
 import ./grain { Grain }
 import ./outline { Outline, are_apart, are_in_contact, are_touching, have_line_between }
-import ./tube { Tube, Wrapped }
+import ./tube { Tube, Place }
 
-pub data Stone { grain: Grain, place: Wrapped }
+pub data Stone { grain: Grain, place: Place }
 
 // The stones are in the order that they were cemented.
 pub type Case {
   pub readonly tube: Tube,
-  pub readonly collar: List<Wrapped>,
+  pub readonly collar: List<Place>,
   pub readonly stones: List<Stone>,
 }
   // What's cemented is the grain's own outline, turned and moved.
   claim every stone in @stones { form.is_placing_of(stone.place.here, stone.grain.outline) }
   // The copies across the seam are one lap away, and have the same form.
-  claim every piece in @collar { @tube.wraps(piece) }
+  claim every piece in @collar { @tube.has_true_copies(piece) }
   claim every stone in @stones {
-    @tube.wraps(stone.place)
+    @tube.has_true_copies(stone.place)
       and form.is_placing_of(stone.place.earlier, stone.place.here)
       and form.is_placing_of(stone.place.later, stone.place.here)
   }
-  claim every stone in @stones { stone.place == @tube.wrap(stone.place.here) }
+  claim every stone in @stones { stone.place == @tube.with_copies(stone.place.here) }
   // No grain is so far around that it could meet another beyond those copies.
   claim every stone in @stones {
     every corner in stone.place.here.corners { @tube.is_within_a_lap(corner) }
@@ -36,31 +36,31 @@ pub type Case {
     every piece in @collar { is_clear_of(stone.place.here, piece) }
   }
   claim every stone in @stones { have_line_between(stone.place.here, stone.place.later) }
-  // Each grain rests against the starting rim or an earlier grain.
+  // Each grain rests against the collar or an earlier grain.
   claim every at in 0..@stones.size {
     (any piece in @collar { rests_on(@stones[at].place.here, piece) })
       or any before in 0..at { rests_on(@stones[at].place.here, @stones[before].place) }
   }
 
-spec fn is_clear_of(spot: Outline, other: Wrapped) -> Bool {
+spec fn is_clear_of(spot: Outline, other: Place) -> Bool {
   have_line_between(spot, other.here)
     and have_line_between(spot, other.earlier)
     and have_line_between(spot, other.later)
 }
 
-spec fn rests_on(spot: Outline, other: Wrapped) -> Bool {
+spec fn rests_on(spot: Outline, other: Place) -> Bool {
   are_in_contact(spot, other.here)
     or are_in_contact(spot, other.earlier)
     or are_in_contact(spot, other.later)
 }
 
-fn misses(spot: Outline, other: Wrapped) -> Bool {
+fn misses(spot: Outline, other: Place) -> Bool {
   claim if result { is_clear_of(spot, other) }
 
   are_apart(spot, other.here) and are_apart(spot, other.earlier) and are_apart(spot, other.later)
 }
 
-pub fn touches(spot: Outline, other: Wrapped) -> Bool {
+pub fn touches(spot: Outline, other: Place) -> Bool {
   claim if result { rests_on(spot, other) }
 
   are_touching(spot, other.here)
@@ -88,14 +88,14 @@ pub fn Case.cement(edit self, added: Grain, spot: Outline) {
       and @stones[..@stones.size - 1] == old @stones
       and @stones[@stones.size - 1].grain == added
       and @stones[@stones.size - 1].place.here == spot
-      and @stones[@stones.size - 1].place == @tube.wrap(spot)
+      and @stones[@stones.size - 1].place == @tube.with_copies(spot)
   }
 
   claim if fails Refusal.floats { not @holds_up(spot) }
 
   if not spot.corners.all(corner => @tube.has_in_reach(corner)) { fail Refusal.strays }
 
-  place = @tube.wrap(spot)
+  place = @tube.with_copies(spot)
   is_true_to_form = form.keeps_form(spot, added.outline)
     and form.keeps_form(place.earlier, spot)
     and form.keeps_form(place.later, spot)

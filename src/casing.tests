@@ -7,7 +7,7 @@ fn Case.cement_block(edit self, x: Int, y: Int, width: Int = 4000) {
   lay(edit self, block(x, y, width, 4000))
 }
 
-test "a grain may rest on the rim or on another grain" {
+test "a grain may rest on the collar or on another grain" {
   var built = empty_case()
   built.cement_block(0, 10)
   built.cement_block(1000, 4020)

@@ -1,6 +1,6 @@
 // Says which mix of grains belongs where on the tube. A mix is named by its symbol.
 
-// An exact fraction of the way around the tube from the picture's left edge, or along it from the
+// An exact fraction of the way around the tube from the picture's left side, or along it from the
 // tail.
 pub data Share { part: Int, whole: Int } where 0 <= part < whole
 

@@ -2,21 +2,21 @@
 import ./casing { Case, Stone, touches }
 import ./grain { Grain }
 import ./outline { Outline }
-import ./tube { Tube, Wrapped }
+import ./tube { Tube, Place }
 
 // What's left of a case, and the grains that were picked off it, in the order they were cemented.
 pub data Cleared { case: Case, picked_off: List<Grain> }
 
 // No part of the grain is inside either half of the strip, wherever it comes around.
-pub spec fn is_outside_strip(on: Tube, place: Wrapped, width: Int) -> Bool {
+pub spec fn is_outside_strip(on: Tube, place: Place, width: Int) -> Bool {
   every side in [-1, 1] {
-    on.is_clear_of_edge(place.earlier, side, width)
-      and on.is_clear_of_edge(place.here, side, width)
-      and on.is_clear_of_edge(place.later, side, width)
+    on.is_clear_of_half_strip(place.earlier, side, width)
+      and on.is_clear_of_half_strip(place.here, side, width)
+      and on.is_clear_of_half_strip(place.later, side, width)
   }
 }
 
-fn misses_strip(on: Tube, place: Wrapped, width: Int) -> Bool {
+fn misses_strip(on: Tube, place: Place, width: Int) -> Bool {
   claim result == is_outside_strip(on, place, width)
 
   misses_both_halves(on, place.earlier, width)
@@ -25,7 +25,7 @@ fn misses_strip(on: Tube, place: Wrapped, width: Int) -> Bool {
 }
 
 fn misses_both_halves(on: Tube, spot: Outline, width: Int) -> Bool {
-  on.misses_edge(spot, -1, width) and on.misses_edge(spot, 1, width)
+  on.misses_half_strip(spot, -1, width) and on.misses_half_strip(spot, 1, width)
 }
 
 // The grain at this position is outside the strip, and touches the collar or an earlier grain

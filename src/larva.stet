@@ -57,7 +57,7 @@ pub const plain_chart = Chart.filled(plain_symbol)
 pub type Larva {
   pub readonly case: Case,
   pub readonly heap: List<Grain>,
-  edge: Rim,
+  rim: Rim,
   pub readonly habits: Habits,
   pub readonly chart: Chart,
   // By symbol, where each mix's next handful starts in the heap. It starts over at the end, so
@@ -72,7 +72,7 @@ pub type Larva {
   // No grain sticks out past the mouth.
   claim every stone in @case.stones { stays_below_mouth(@case.tube, stone.place.here) }
   // The record of the rim has every grain of the case, and no other.
-  claim @edge.follows(@case.tube, @case.stones.map(stone => stone.place.here))
+  claim @rim.follows(@case.tube, @case.stones.map(stone => stone.place.here))
 
 fn Larva.new(
   on: Tube,
@@ -81,7 +81,7 @@ fn Larva.new(
   smallest_grain: Int,
   chart: Chart = plain_chart,
 ) -> Larva {
-  Larva { case: Case(on), heap, edge: Rim(on, smallest_grain), habits, chart }
+  Larva { case: Case(on), heap, rim: Rim(on, smallest_grain), habits, chart }
 }
 
 // Returns the positions in the heap of the grains of a mix whose turn it is.
@@ -103,12 +103,12 @@ fn Larva.notch_at(self, column: Int, symbol: Char) -> Notch {
   var widest = 0.0
   for at in @handful(symbol) { widest = max(widest, Shape.of(@heap[at].outline).diameter()) }
 
-  Notch(@case, @edge.frame(column), widest)
+  Notch(@case, @rim.frame(column), widest)
 }
 
 // Returns the stretches up a column, from this height to the mouth.
 fn Larva.stretches(self, column: Int, height: Int) -> List<Stretch> {
-  @chart.stretches(@edge.way_around(column), Share { part: height, whole: @case.tube.length })
+  @chart.stretches(@rim.way_around(column), Share { part: height, whole: @case.tube.length })
 }
 
 // A center that's exactly at a stretch's top can be measured this many micrometers too high.
@@ -210,19 +210,19 @@ fn Larva.fill(edit self, symbol: Char, fits: [Fit]) -> Bool {
   @next[symbol] = 1 + (@handful(symbol).last() else panic("none was tried"))
   best = snuggest(fits) else return false
   chosen = @heap.remove(best.heap_index)
-  for _, edit place in @next {
-    if best.heap_index < place { place -= 1 }
+  for _, edit start in @next {
+    if best.heap_index < start { start -= 1 }
   }
 
   @case.cement(chosen, best.spot) catch refusal { panic("a seated grain {refusal}") }
-  @edge.raise(best.spot)
+  @rim.raise(best.spot)
   true
 }
 
 // Tries a handful for one stretch, and returns whether a grain was cemented. Every grain that gets
 // into the case comes through here.
 fn Larva.try_stretch(edit self, column: Int, stretch: Stretch) -> Bool {
-  proved require @edge.deepest_notch() == column
+  proved require @rim.deepest_notch() == column
 
   spec before = old self
   spec target = before.notch_at(column, stretch.symbol)
@@ -260,9 +260,9 @@ fn Larva.try_stretch(edit self, column: Int, stretch: Stretch) -> Bool {
 
 // Takes one turn: cements a grain in the notch, or closes it, or finds a mix empty.
 fn Larva.work(edit self, column: Int) {
-  proved require @edge.deepest_notch() == column
+  proved require @rim.deepest_notch() == column
 
-  spec above = (old self).stretches(column, (old self).edge.heights[column])
+  spec above = (old self).stretches(column, (old self).rim.heights[column])
   spec count = (old self).case.stones.size
 
   // The stretches are tried in order until one has a fit, and the notch is closed only if none has.
@@ -281,7 +281,7 @@ fn Larva.work(edit self, column: Int) {
     above.get(Larva.try_stretch.calls.size) is some(needed)
       and @ran_out_of == needed.symbol
       and @loose_of(needed.symbol) == 0
-      and identical(@edge, old @edge)
+      and identical(@rim, old @rim)
       and @case.stones.size == count
   }
 
@@ -296,7 +296,7 @@ fn Larva.work(edit self, column: Int) {
     }
   }
 
-  bottom = @edge.heights[column]
+  bottom = @rim.heights[column]
   stretches = @stretches(column, bottom)
   var narrowest = Int.max_value()
   for at, stretch in stretches {
@@ -314,10 +314,10 @@ fn Larva.work(edit self, column: Int) {
 
   // These grains would do no better a step to the side, and a large one has many such steps. Where
   // the chart changes, other grains might.
-  for beside in @edge.columns_near(column, reach: narrowest / 8) {
-    invariant @edge.follows(@case.tube, @case.stones.map(stone => stone.place.here))
+  for beside in @rim.columns_near(column, reach: narrowest / 8) {
+    invariant @rim.follows(@case.tube, @case.stones.map(stone => stone.place.here))
 
-    if @stretches(beside, bottom) == stretches { @edge.seal(beside) }
+    if @stretches(beside, bottom) == stretches { @rim.seal(beside) }
   }
 }
 
@@ -371,7 +371,7 @@ pub fn build(
   claim never uses Rim.seal except [Larva.work]
 
   var builder = Larva(on, copy heap, habits, smallest_grain, chart)
-  while builder.ran_out_of is none and builder.edge.deepest_notch() is some(column) {
+  while builder.ran_out_of is none and builder.rim.deepest_notch() is some(column) {
     invariant every one: Grain {
       builder.copies_of(one)
         == heap.count(loose => loose == one) + builder.replacements.count(loose => loose == one)
@@ -400,4 +400,4 @@ pub fn build(
 }
 
 // This is false if a mix ran out first.
-pub fn Larva.has_finished(self) -> Bool { @edge.deepest_notch() is none }
+pub fn Larva.has_finished(self) -> Bool { @rim.deepest_notch() is none }

@@ -69,13 +69,13 @@ test "a cemented grain is only turned and moved" (seed: Int) {
 // The heap is too small to reach the mouth, so no notch is sealed.
 test "each grain goes over what was then the deepest notch" {
   tall = Tube { tail: 30_000, mouth: 45_000, length: 90_000 }
-  var edge = Rim(tall, 2000)
+  var rim = Rim(tall, 2000)
   for stone in build(tall, assorted().heap_of(80, 6), usual(), 2000).case.stones {
-    column = edge.deepest_notch() else panic("the case is unfinished")
+    column = rim.deepest_notch() else panic("the case is unfinished")
     placed = Shape.of(stone.place.here)
-    center = edge.frame(column).to_local(placed.center())
+    center = rim.frame(column).to_local(placed.center())
     expect center.x.abs() <= placed.diameter() / 2.0 + 20.0 and center.y >= -2.0
-    edge.raise(stone.place.here)
+    rim.raise(stone.place.here)
   }
 }
 
@@ -83,10 +83,10 @@ test "each fit is as deep as it can go, and its score is the average gap around 
   on = each(cone(), Tube { tail: 30_000, mouth: 30_000, length: 20_000 })
   mix = each(assorted(), Mix { sizes: [1000, 1000, 7000], minerals: [:slate] })
   var builder = Larva(on, mix.heap_of(40, 7), Habits { handful: 2, angles: 3 }, mix.smallest())
-  while not builder.heap.is_empty() and builder.edge.deepest_notch() is some(column) {
+  while not builder.heap.is_empty() and builder.rim.deepest_notch() is some(column) {
     obstacles = plain.obstacles_in(builder.case)
     for fit in builder.try_handful(builder.notch_at(column, plain_symbol), whole_length) {
-      expect not plain.has_deeper_seat(fit.spot, builder.edge.frame(column), obstacles)
+      expect not plain.has_deeper_seat(fit.spot, builder.rim.frame(column), obstacles)
       expect (F64(fit.slack) / 1e6 - plain.average_gap(fit.spot, obstacles)).abs() < 0.001
     }
 
@@ -100,7 +100,7 @@ test "the larva sees all that a grain could feel from the far side of a notch" {
   builder.heap = Mix { sizes: [7000], minerals: [:garnet] }.heap_of(1, 1)
   loose = Shape.of(builder.heap[0].outline)
   aside = Vector { x: each(-0.5, 0.5) * loose.diameter(), y: 0.0 }
-  bottom = builder.edge.frame(100)
+  bottom = builder.rim.frame(100)
   spot = loose.mapped(corner => bottom.to_flat(corner.plus(aside))).rounded()
   expect builder.notch_at(100, plain_symbol).slack(spot)
     == Notch(builder.case, bottom, 1e9).slack(spot)
@@ -117,7 +117,7 @@ test "handfuls go through the heap in order, and start over at its end" (seed: I
   handful = each(1, 3, 5)
   var builder = Larva(cone(), assorted().heap_of(9, seed), Habits { handful, angles: 1 }, 2000)
   var queue = List.filled_by(9, number => number)
-  while not queue.is_empty() and builder.edge.deepest_notch() is some(column) {
+  while not queue.is_empty() and builder.rim.deepest_notch() is some(column) {
     tried = copy queue.first_items(handful)
     expect builder.handful(plain_symbol).map(at => builder.heap[at].number) == tried
     builder.work(column)
@@ -143,11 +143,11 @@ test "a notch that nothing fits is closed for an eighth of the narrowest grain t
   var builder = Larva(Tube { tail: 80_000, mouth: 80_000, length: 300 }, heap, usual(), 3000)
   builder.work(0)
   expect builder.heap == heap
-  expect builder.edge.heights == [300, 300, 300] + List.filled(155, 0) + [300, 300]
+  expect builder.rim.heights == [300, 300, 300] + List.filled(155, 0) + [300, 300]
 }
 
 // Returns a heap of squares, each with this symbol and width. At one angle, a square that's w wide
-// sits on the starting rim with its center w / 2 + 4 micrometers up.
+// sits on the collar with its center w / 2 + 4 micrometers up.
 fn squares(kinds: [(Char, Int)]) -> List<Grain> {
   List.filled_by(kinds.size, number => {
     (symbol, width) = kinds[number]
@@ -187,13 +187,13 @@ test "a notch is closed only when its last stretch has failed" {
   var builder = larva_for("c c c c b a", [('a', 9000), ('b', 9000), ('c', width)])
   builder.work(0)
   expect builder.cemented() == cemented and builder.ran_out_of is none
-  expect (builder.edge.heights[0] == 12_000) == cemented.is_empty()
+  expect (builder.rim.heights[0] == 12_000) == cemented.is_empty()
 }
 
 test "the stretches start at the bottom of the notch, and not at its sides" {
   var builder = larva_for("b b b a", [('a', 5900), ('b', 2000), ('a', 1000)])
   builder.work(0)
-  expect builder.edge.heights[5] == 5904 and builder.edge.heights[6] == 0
+  expect builder.rim.heights[5] == 5904 and builder.rim.heights[6] == 0
   builder.work(6)
   expect builder.cemented() == [0, 2]
 }
@@ -201,7 +201,7 @@ test "the stretches start at the bottom of the notch, and not at its sides" {
 test "the larva stops at an empty mix, even if a later stretch has a fit" {
   var builder = larva_for("c c c c b a", [('a', 9000), ('c', 2000)])
   builder.work(0)
-  expect builder.ran_out_of == 'b' and builder.heap.size == 2 and builder.edge.heights.max() == 0
+  expect builder.ran_out_of == 'b' and builder.heap.size == 2 and builder.rim.heights.max() == 0
 }
 
 test "an empty mix doesn't stop the larva until it's needed" {
@@ -213,17 +213,17 @@ test "an empty mix doesn't stop the larva until it's needed" {
 test "a notch isn't closed into a column that has other stretches" {
   var builder = larva_for("aab aab", [('a', 16_000), ('b', 2000)])
   builder.work(0)
-  expect builder.edge.heights == List.filled(5, 12_000) + List.filled(155, 0)
+  expect builder.rim.heights == List.filled(5, 12_000) + List.filled(155, 0)
 
   // The chart's first two columns are alike, and meet after the rim's column 52.
   builder.work(52)
-  expect builder.edge.heights[47..58] == [0] + List.filled(9, 12_000) + [0]
+  expect builder.rim.heights[47..58] == [0] + List.filled(9, 12_000) + [0]
 }
 
 test "a notch is closed by the narrowest grain that was tried for any stretch" {
   var builder = larva_for("b b b a", [('a', 8000), ('b', 16_000)])
   builder.work(80)
-  expect builder.edge.heights.count(height => height > 0) == 5
+  expect builder.rim.heights.count(height => height > 0) == 5
 }
 
 // A plain model keeps a queue for each mix, and sends each handful to the back of it.
@@ -233,14 +233,14 @@ test "each mix keeps its own place in the order of handfuls" (seed: Int) {
   heap = squares(List.filled_by(24, _ => (['a', 'b'][rng.below(2)], 2000 * rng.between(1, 7))))
   for loose in heap { queues.get_or_insert(loose.symbol, []).push(loose.number) }
   var builder = Larva(cone(), heap, Habits { handful, angles: 1 }, 2000, chart_of("ab ba ab"))
-  while builder.edge.deepest_notch() is some(column) {
-    stretches = builder.stretches(column, builder.edge.heights[column])
+  while builder.rim.deepest_notch() is some(column) {
+    stretches = builder.stretches(column, builder.rim.heights[column])
     stretch = stretches[rng.below(stretches.size)]
     edit queue = queues.get_or_insert(stretch.symbol, [])
     tried = copy queue.first_items(handful)
     expect builder.handful(stretch.symbol).map(at => builder.heap[at].number) == tried
     if tried.is_empty() { break }
-    if not builder.try_stretch(column, stretch) { builder.edge.seal(column) }
+    if not builder.try_stretch(column, stretch) { builder.rim.seal(column) }
     queue = (queue[tried.size..] + tried).filter(number => not builder.cemented().has(number))
   }
 }
@@ -281,8 +281,8 @@ test "no fit is lost by passing over the grains that are too large" (seed: Int, 
   stripes = chart_of(List.filled_by(rows, row => ["o.", "..", "oo"][row % 3]).join(" "))
   var builder =
     Larva(on, source.heap_of([20, 100]), Habits { handful: 2, angles: 4 }, 2000, stripes)
-  while builder.ran_out_of is none and builder.edge.deepest_notch() is some(column) {
-    for stretch in builder.stretches(column, builder.edge.heights[column]).first_items(2) {
+  while builder.ran_out_of is none and builder.rim.deepest_notch() is some(column) {
+    for stretch in builder.stretches(column, builder.rim.heights[column]).first_items(2) {
       target = builder.notch_at(column, stretch.symbol)
       spots =
         builder.handful(stretch.symbol).flat_map(at => target.seats(builder.heap[at].outline, 4))

@@ -68,10 +68,10 @@ test "a grain is seated at the nearest place that's free" (seed: Int, turns: [u8
   set_time_limit(120s)
   cone = Tube { tail: 20_000, mouth: each(20_000, 70_000), length: 50_000 }
   mix = Mix { sizes: [1000, 1000, 2000, 5000], minerals: Mineral.all }
-  var built = Case(cone), edge = Rim(cone, 1000)
+  var built = Case(cone), rim = Rim(cone, 1000)
   for at, loose in mix.heap_of(turns.size, seed) {
     // Each grain goes beside the seam, so they pile up there and make notches of every kind.
-    bottom = edge.frame((Int(turns[at]) % 31 - 15).floor_mod(edge.heights.size))
+    bottom = rim.frame((Int(turns[at]) % 31 - 15).floor_mod(rim.heights.size))
     notch = Notch(built, bottom, Shape.of(loose.outline).diameter())
     fraction = F64(turns[at]) / 256.0
     turned = Shape.of(loose.outline).mapped(corner => corner.turned(Vector.toward(tau * fraction)))
@@ -81,7 +81,7 @@ test "a grain is seated at the nearest place that's free" (seed: Int, turns: [u8
 
     spot = notch.push_in(loose.outline, fraction)
     built.cement(loose, spot)
-    edge.raise(spot)
+    rim.raise(spot)
   }
 }
 
@@ -127,9 +127,9 @@ test "a grain isn't shut out of a seat that it has" (seed: Int, turns: [u8; 40])
   scale = each(1, 500)
   cone = Tube { tail: 20_000 * scale, mouth: each(20_000, 120_000) * scale, length: 50_000 * scale }
   sizes = [1000, 1000, 1000, 2000, 5000].map(size => size * scale)
-  var built = Case(cone), edge = Rim(cone, 1000 * scale)
+  var built = Case(cone), rim = Rim(cone, 1000 * scale)
   for at, loose in Mix { sizes, minerals: Mineral.all }.heap_of(turns.size, seed) {
-    bottom = edge.frame((Int(turns[at]) % 31 - 15).floor_mod(edge.heights.size))
+    bottom = rim.frame((Int(turns[at]) % 31 - 15).floor_mod(rim.heights.size))
     notch = Notch(built, bottom, Shape.of(loose.outline).diameter())
     spots = notch.seats(loose.outline, 12)
     for spot in spots {
@@ -141,6 +141,6 @@ test "a grain isn't shut out of a seat that it has" (seed: Int, turns: [u8; 40])
 
     spot = spots[Int(turns[at]) % spots.size]
     built.cement(loose, spot)
-    edge.raise(spot)
+    rim.raise(spot)
   }
 }

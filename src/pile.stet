@@ -16,11 +16,11 @@ const slope = 0.8
 const angles = 6
 
 // Returns the column that's furthest below a mound of the right slope.
-fn emptiest_column(edge: Rim, column_width: F64) -> Int {
-  middle = F64(edge.heights.size - 1) / 2.0
+fn emptiest_column(rim: Rim, column_width: F64) -> Int {
+  middle = F64(rim.heights.size - 1) / 2.0
   var emptiest = 0, least = F64.infinity()
-  for column in 0..edge.heights.size {
-    fullness = F64(edge.level(column)) + slope * column_width * (F64(column) - middle).abs()
+  for column in 0..rim.heights.size {
+    fullness = F64(rim.level(column)) + slope * column_width * (F64(column) - middle).abs()
     if fullness < least {
       emptiest = column
       least = fullness
@@ -42,17 +42,17 @@ pub fn tip(rejects: [Grain], smallest_grain: Int, largest_grain: Int) -> Case {
 
   // The mound needn't be snug, and following every speck among boulders would be slow.
   finest = max(smallest_grain, largest_grain / 8)
-  var mound = Case(ground), edge = Rim(ground, finest)
+  var mound = Case(ground), rim = Rim(ground, finest)
   for at, loose in rejects {
     invariant mound.stones.size == at
     invariant every done in 0..at { mound.stones[done].grain == rejects[done] }
 
-    column = emptiest_column(edge, F64(width) / F64(edge.heights.size))
-    target = Notch(mound, edge.frame(column), Shape.of(loose.outline).diameter())
+    column = emptiest_column(rim, F64(width) / F64(rim.heights.size))
+    target = Notch(mound, rim.frame(column), Shape.of(loose.outline).diameter())
     spots = target.seats(loose.outline, angles)
     spot = spots.min_by(each_spot => each_spot.bounds.top) else panic("there's an angle to try")
     mound.cement(loose, spot) catch refusal { panic("a seated grain {refusal}") }
-    edge.raise(spot)
+    rim.raise(spot)
   }
 
   mound

@@ -7,7 +7,7 @@ import ./outline { Bounds }
 import ./paint
 import ./shape { Shape, Vector }
 import ./sheet
-import ./wrap
+import ./unrolled
 
 // These are in hundredths of the largest drawing's size, so that the lettering suits any tube.
 const margin = 7
@@ -79,7 +79,7 @@ fn bounds_of(mound: Case) -> Bounds {
 }
 
 pub fn draw(built: Case, mound: Case, seed: Int) -> Text {
-  fan = wrap.bounds(built.tube)
+  fan = unrolled.bounds(built.tube)
   heap = bounds_of(mound)
   entries = key_entries(built.stones, mound.stones)
   unit = max(max(fan.width(), fan.height()), heap.width()) / 100
@@ -111,7 +111,7 @@ pub fn draw(built: Case, mound: Case, seed: Int) -> Text {
   fan_x = (case_width - fan.width()) / 2 - fan.left
   sheet.document(view, """
     <rect x='{view.left}' y='{view.bottom}' width='{view.width()}' height='{view.height()}' fill='#12292d'/>
-    <g transform='translate({fan_x} {(top - fan.height()) / 2 - fan.bottom})'>{wrap.draw(built)}</g>
+    <g transform='translate({fan_x} {(top - fan.height()) / 2 - fan.bottom})'>{unrolled.draw(built)}</g>
     <path d='M{column_left},{-unit / 8}h{column_width}' stroke='#5d7f7c' stroke-width='{unit / 4}'/>
     <g id='heap' transform='translate({heap_middle} 0)'>
     {rejects}</g>

@@ -71,7 +71,7 @@ test "a slender case's caption starts on the page" with scenarios {
 
     // In Times New Roman, these words are 12 times as wide as their size.
     expect caption.words == "The case, unrolled: 100 grains" and caption.is_centered
-    expect caption.at.x - 6.0 * caption.size > audit.left_edge_of(svg)
+    expect caption.at.x - 6.0 * caption.size > audit.left_side_of(svg)
   })
 }
 

@@ -13,7 +13,7 @@ data Columns { tube: Tube, count: Int }
 pub type Rim { columns: Columns, pub readonly heights: List<Int> }
   claim @heights.size == @columns.count
 
-// Returns the starting rim, with enough columns to find a notch for the smallest grain.
+// Returns the rim of a bare collar, with enough columns to find a notch for the smallest grain.
 pub fn Rim.new(on: Tube, smallest_grain: Int) -> Rim {
   count = (on.mouth * columns_per_grain).ceil_div(smallest_grain)
   Rim { columns: Columns { tube: on, count }, heights: List.filled(count, 0) }
@@ -57,7 +57,7 @@ pub fn Rim.deepest_notch(self) -> Int? {
 // A column outside the list is one of those in it, a lap earlier or later.
 fn Columns.lap_of(self, column: Int) -> F64 { (F64(column) + 0.5) / F64(@count) - 0.5 }
 
-// Returns how far around the tube a column is from the picture's left edge, as `lap_of` places it.
+// Returns how far around the tube a column is from the picture's left side, as `lap_of` places it.
 pub fn Rim.way_around(self, column: Int) -> Share {
   Share { part: 2 * column + 1, whole: 2 * @columns.count }
 }

@@ -2,7 +2,7 @@
 import markup
 import ./casing { Case }
 import ./outline { Bounds, micrometers_per_mm }
-import ./wrap
+import ./unrolled
 
 pub fn millimeters(micrometers: Int) -> Text { "{F64(micrometers) / F64(micrometers_per_mm)}" }
 
@@ -24,4 +24,4 @@ pub fn document(view: Bounds, drawing: Html) -> Text {
 }
 
 // The case alone, to wrap around a mug.
-pub fn mug_wrap(built: Case) -> Text { document(wrap.bounds(built.tube), wrap.draw(built)) }
+pub fn mug_wrap(built: Case) -> Text { document(unrolled.bounds(built.tube), unrolled.draw(built)) }

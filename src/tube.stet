@@ -1,9 +1,9 @@
 // The tube, slit along its seam and laid flat. A cone unrolls into a fan without stretching, so a
 // grain has the same shape on paper as on the tube.
 //
-// The origin is the middle of the starting rim, and y points toward the mouth. A place on the tube
-// is named by its `lap`, which goes from -0.5 to 0.5 between the two sides of the seam, and its
-// `height` along the wall. All lengths are in micrometers.
+// The origin is the middle of the tail, and y points toward the mouth. A spot on the tube is named
+// by its `lap`, which goes from -0.5 to 0.5 between the two sides of the seam, and its `height`
+// along the wall. All lengths are in micrometers.
 import ./outline { Outline, Point }
 import ./shape { Shape, Vector }
 
@@ -33,12 +33,12 @@ pub fn Tube.frame(self, lap: F64, height: F64 = 0.0) -> Frame {
   angle = lap * @flare()
   arc = lap * F64(@tail)
   chord = if angle == 0.0 { arc } else { arc * (angle / 2.0).sin() / (angle / 2.0) }
-  on_rim = Frame { origin: Vector.toward(-angle / 2.0).times(chord), turn: Vector.toward(-angle) }
-  Frame { ..on_rim, origin: on_rim.to_flat(Vector { x: 0.0, y: height }) }
+  on_tail = Frame { origin: Vector.toward(-angle / 2.0).times(chord), turn: Vector.toward(-angle) }
+  Frame { ..on_tail, origin: on_tail.to_flat(Vector { x: 0.0, y: height }) }
 }
 
-// This is the distance from the fan's tip, less the starting rim's. It's written in terms of the
-// rim's curvature, since a straight tube has no tip.
+// This is the distance from the fan's tip, less the tail's. It's written in terms of the
+// tail's curvature, since a straight tube has no tip.
 pub fn Tube.height_of(self, flat: Vector) -> F64 {
   curvature = @flare() / F64(@tail)
   from_tip = Vector { x: curvature * flat.x, y: 1.0 + curvature * flat.y }
@@ -126,17 +126,17 @@ pub fn Tube.has_in_reach(self, point: Point) -> Bool {
   x.abs() * in_trig_units(@flare().cos()) < y * in_trig_units(@flare().sin())
 }
 
-// The handle's strip is `width` wide, and half of it lies along each edge of the picture. `side` is
-// -1 for the left edge and 1 for the right. An outline is clear of that half if it's wholly inward
-// of it or wholly beyond the edge, though it may touch either line.
-pub spec fn Tube.is_clear_of_edge(self, spot: Outline, side: Int, width: Int) -> Bool {
+// The handle's strip is `width` wide, and half of it lies along the seam at each side of the
+// picture. `side` is -1 for the left and 1 for the right. An outline is clear of that half if it's
+// wholly inward of it or wholly beyond the seam, though it may touch either line.
+pub spec fn Tube.is_clear_of_half_strip(self, spot: Outline, side: Int, width: Int) -> Bool {
   widening = @mouth - @tail
   if widening == 0 {
     return (every corner in spot.corners { 2 * side * corner.x <= @tail - width })
       or every corner in spot.corners { 2 * side * corner.x >= @tail }
   }
 
-  // A cone's edge starts at the fan's tip, and leans by half the fan's angle. The line that it's on
+  // A cone's seam starts at the fan's tip, and leans by half the fan's angle. The line that it's on
   // goes on behind the tip, where there's no strip.
   angle = F64(widening) / F64(@length) / 2.0
   cos = in_trig_units(angle.cos())
@@ -154,17 +154,17 @@ pub spec fn Tube.is_clear_of_edge(self, spot: Outline, side: Int, width: Int) ->
     }
 }
 
-// Returns how far a point is inward from an edge of a cone's picture, and how far along that edge
-// from the tip. Both are multiplied by the widening and by `trig_unit`.
-fn Tube.from_edge(self, point: Point, side: Int) -> (i128, i128) {
+// Returns how far a point is inward from the seam at one side of a cone's picture, and how far
+// along the seam from the tip. Both are multiplied by the widening and by `trig_unit`.
+fn Tube.from_seam(self, point: Point, side: Int) -> (i128, i128) {
   (x, y) = @from_tip(point)
   cos = in_trig_units((@flare() / 2.0).cos())
   sin = in_trig_units((@flare() / 2.0).sin())
   (y * sin - side * x * cos, y * cos + side * x * sin)
 }
 
-pub fn Tube.misses_edge(self, spot: Outline, side: Int, width: Int) -> Bool {
-  claim result == @is_clear_of_edge(spot, side, width)
+pub fn Tube.misses_half_strip(self, spot: Outline, side: Int, width: Int) -> Bool {
+  claim result == @is_clear_of_half_strip(spot, side, width)
 
   if @mouth == @tail {
     return spot.corners.all(corner => @tail - 2 * side * corner.x >= width)
@@ -172,20 +172,20 @@ pub fn Tube.misses_edge(self, spot: Outline, side: Int, width: Int) -> Bool {
   }
 
   micrometer = i128(@mouth - @tail) * trig_unit
-  spot.corners.all(corner => 2 * @from_edge(corner, side).0 >= width * micrometer)
-    or spot.corners.all(corner => @from_edge(corner, side).0 <= 0)
-    or spot.corners.all(corner => @from_edge(corner, side).1 <= 0)
+  spot.corners.all(corner => 2 * @from_seam(corner, side).0 >= width * micrometer)
+    or spot.corners.all(corner => @from_seam(corner, side).0 <= 0)
+    or spot.corners.all(corner => @from_seam(corner, side).1 <= 0)
 }
 
 // An outline on the tube, along with where it comes around again a lap earlier and a lap later.
-pub type Wrapped {
+pub type Place {
   pub readonly here: Outline,
   pub readonly earlier: Outline,
   pub readonly later: Outline,
 }
 
 // Corner for corner, the copies are one lap to either side on this tube.
-pub spec fn Tube.wraps(self, place: Wrapped) -> Bool {
+pub spec fn Tube.has_true_copies(self, place: Place) -> Bool {
   place.earlier.corners.size == place.here.corners.size
     and place.later.corners.size == place.here.corners.size
     and every at, corner in place.here.corners {
@@ -194,15 +194,15 @@ pub spec fn Tube.wraps(self, place: Wrapped) -> Bool {
     }
 }
 
-pub fn Tube.wrap(self, take here: Outline) -> Wrapped {
-  claim result.here == old here and @wraps(result)
+pub fn Tube.with_copies(self, take here: Outline) -> Place {
+  claim result.here == old here and @has_true_copies(result)
 
   earlier = Outline(here.corners.map(corner => @carry(corner, -1)))
   later = Outline(here.corners.map(corner => @carry(corner, 1)))
-  Wrapped { here, earlier, later }
+  Place { here, earlier, later }
 }
 
-pub fn Wrapped.for_each_copy(self, visit: fn(Outline)) {
+pub fn Place.for_each_copy(self, visit: fn(Outline)) {
   visit(@earlier)
   visit(@here)
   visit(@later)
@@ -211,10 +211,10 @@ pub fn Wrapped.for_each_copy(self, visit: fn(Outline)) {
 const collar_pieces = 48
 pub const collar_depth = 1600.0
 
-// The starting rim is the top of a collar of straight pieces, so a grain rests on it just as it
-// does on another grain. The pieces overlap a little, to leave no crack.
-pub fn Tube.collar(self) -> List<Wrapped> {
-  claim every piece in result { @wraps(piece) }
+// The case starts from a collar below the tail. It's made of straight pieces, so a grain rests on
+// it just as it does on another grain. The pieces overlap a little, to leave no crack.
+pub fn Tube.collar(self) -> List<Place> {
+  claim every piece in result { @has_true_copies(piece) }
 
   half = 0.505 * F64(@tail) / F64(collar_pieces)
   piece = Shape {
@@ -228,6 +228,6 @@ pub fn Tube.collar(self) -> List<Wrapped> {
 
   List.filled_by(collar_pieces, at => {
     view = @frame((F64(at) + 0.5) / F64(collar_pieces) - 0.5)
-    @wrap(piece.mapped(corner => view.to_flat(corner)).rounded())
+    @with_copies(piece.mapped(corner => view.to_flat(corner)).rounded())
   })
 }

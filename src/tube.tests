@@ -27,10 +27,10 @@ test "a spot's lap and height can be measured back" (lap: i8, height: u16) {
 
 test "an outline comes around again, turned by the fan's angle" {
   corners = [Point { x: 0, y: 0 }, Point { x: 1000, y: 0 }, Point { x: 0, y: 2000 }]
-  on_cone = quarter().wrap(Outline(corners))
+  on_cone = quarter().with_copies(Outline(corners))
   expect on_cone.later.corners[1] == Point { x: 100_000, y: -101_000 }
   expect on_cone.earlier.corners[2] == Point { x: -102_000, y: -100_000 }
-  expect straight().wrap(Outline(corners)).later.corners[2] == Point { x: 80_000, y: 2000 }
+  expect straight().with_copies(Outline(corners)).later.corners[2] == Point { x: 80_000, y: 2000 }
 }
 
 type Millimeters = Int where 1 <= it <= 10_000
@@ -71,12 +71,13 @@ test "the collar has no crack, even at the seam" {
   expect not outline.are_apart(collar[collar.size - 1].here, collar[0].later)
 }
 
-// Returns a sliver that lies square to an edge, between these two distances inward from it.
+// Returns a sliver that lies square to the seam at one side, between these two distances inward
+// from it.
 fn Tube.sliver(self, side: Int, height: F64, outer: Int, inner: Int) -> Outline {
-  edge = @frame(F64(side) / 2.0, height)
+  seam = @frame(F64(side) / 2.0, height)
   corners = [(outer, 0.0), (inner, 0.0), (inner, 100.0)]
   Outline(
-    corners.map(((inward, y)) => edge.to_flat(Vector { x: F64(-side * inward), y }).rounded())
+    corners.map(((inward, y)) => seam.to_flat(Vector { x: F64(-side * inward), y }).rounded())
   )
 }
 
@@ -92,11 +93,11 @@ test "an outline may touch the border of the handle's strip, but not cross it" {
   )
 
   spot = straight().sliver(side, 1000.0, outer, inner)
-  expect straight().misses_edge(spot, side, 5000) == is_clear
-  expect straight().misses_edge(spot, -side, 5000)
+  expect straight().misses_half_strip(spot, side, 5000) == is_clear
+  expect straight().misses_half_strip(spot, -side, 5000)
 }
 
-test "on any tube, the strip is as wide at every height, measured square to the edge" (
+test "on any tube, the strip is as wide at every height, measured square to the seam" (
   tail: Millimeters,
   length: Millimeters,
   widening: u16,
@@ -108,10 +109,10 @@ test "on any tube, the strip is as wide at every height, measured square to the 
   half = max(1, on.tail / 4 * share / 255)
   up = F64(on.length * height) / 255.0
   for side in [-1, 1] {
-    expect on.misses_edge(on.sliver(side, up, half + 1, half + 200), side, 2 * half)
-    expect not on.misses_edge(on.sliver(side, up, half - 1, half + 200), side, 2 * half)
-    expect not on.misses_edge(on.sliver(side, up, -200, 1), side, 2 * half)
-    expect on.misses_edge(on.sliver(side, up, -200, -1), side, 2 * half)
+    expect on.misses_half_strip(on.sliver(side, up, half + 1, half + 200), side, 2 * half)
+    expect not on.misses_half_strip(on.sliver(side, up, half - 1, half + 200), side, 2 * half)
+    expect not on.misses_half_strip(on.sliver(side, up, -200, 1), side, 2 * half)
+    expect on.misses_half_strip(on.sliver(side, up, -200, -1), side, 2 * half)
   }
 }
 
@@ -119,5 +120,5 @@ test "the strip doesn't go on behind the fan's tip" {
   // This tube's tip is 20 mm below its tail.
   widest = Tube { tail: 40_000, mouth: 140_000, length: 50_000 }
   side = each(-1, 1)
-  expect widest.misses_edge(widest.sliver(side, -45_000.0, -2000, 2000), side, 20_000)
+  expect widest.misses_half_strip(widest.sliver(side, -45_000.0, -2000, 2000), side, 20_000)
 }

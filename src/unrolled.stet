@@ -1,4 +1,4 @@
-// Draws the unrolled case. A grain that the seam cuts is shown at both edges, so the picture joins
+// Draws the unrolled case. A grain that the seam cuts is shown at both sides, so the picture joins
 // up when it's rolled into a tube.
 import markup
 import ./casing { Case }
@@ -9,7 +9,7 @@ import ./tube { Tube, collar_depth }
 
 const arc_steps = 96
 
-// Returns the edge of the unrolled tube, along with its collar.
+// Returns the border of the unrolled tube, along with its collar.
 fn border(on: Tube) -> List<Vector> {
   laps = List.filled_by(arc_steps + 1, step => F64(step) / F64(arc_steps) - 0.5)
   laps.map(lap => on.frame(lap, -collar_depth).origin)
@@ -39,12 +39,12 @@ pub fn draw(built: Case) -> Html {
     })
   }
 
-  edge = paint.points(border(on))
+  cut = paint.points(border(on))
   collar = built.collar.map(piece => "M{paint.points(Shape.of(piece.here).corners)}z")
   """
-    <clipPath id='unrolled'><path d='M{edge}z'/></clipPath>
+    <clipPath id='unrolled'><path d='M{cut}z'/></clipPath>
     <g id='case' clip-path='url(#unrolled)' fill='none' stroke-linejoin='round'>
-    <path d='M{edge}z' fill='#241d17'/>
+    <path d='M{cut}z' fill='#241d17'/>
     <g stroke='#3f3122'>{beds}</g>
     <g stroke='{paint.silk_color}' stroke-opacity='0.6'>{threads}</g>
     <path d='{collar.join("")}' fill='{paint.silk_color}'/>

@@ -17,7 +17,7 @@ test "a grain is drawn where it's cemented, with a bed, a thread and a seam of s
   expect picture.count("z' stroke-width") == 3
 }
 
-test "a grain that the seam cuts is drawn at both edges, in the same colors" {
+test "a grain that the seam cuts is drawn at both sides, in the same colors" {
   picture = picture_of_block(18_000)
   expect picture.contains("points='18000,10 ") and picture.contains("points='-22000,10 ")
   fills = picture.lines()
