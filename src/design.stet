@@ -1,7 +1,7 @@
 // Reads a design file, which has mixes, a blank line and a chart.
 import ./chart { Chart }
 import ./grain { Mix }
-import ./options { Minerals, Sizes }
+import ./ingredients { Minerals, Sizes }
 
 // This has just the mixes that the chart uses, in the file's order.
 pub data Design { mixes: List<Mix>, chart: Chart } where mixes.size > 0

@@ -1,7 +1,9 @@
-// Exact geometry on a grid of micrometers. This decides whether two grains overlap or touch, so it
-// uses no floats.
+// Exact geometry on a grid of micrometers. This decides whether two grains overlap or touch, and
+// uses no floats for that.
 
 pub const micrometers_per_mm = 1000
+
+pub fn millimeters(micrometers: Int) -> Text { "{F64(micrometers) / F64(micrometers_per_mm)}" }
 
 // Two outlines touch if they come this close, in micrometers. It's finer than a hair.
 pub const touch_distance = 25

@@ -1,10 +1,8 @@
 // Lays the drawings out on a sheet, which prints at life size.
 import markup
 import ./casing { Case }
-import ./outline { Bounds, micrometers_per_mm }
+import ./outline { Bounds, millimeters }
 import ./unrolled
-
-pub fn millimeters(micrometers: Int) -> Text { "{F64(micrometers) / F64(micrometers_per_mm)}" }
 
 // SVG's y points down, and the drawings' y points up.
 pub fn document(view: Bounds, drawing: Html) -> Text {
