@@ -9,6 +9,7 @@ import ./handle { Cleared }
 import ./larva { Larva }
 import ./options { Options }
 import ./outline { micrometers_per_mm }
+import ./output
 import ./pile
 import ./poster
 import ./quarry { Quarry }
@@ -24,29 +25,6 @@ fn read_design(chosen: Options) -> Design {
 
   // A byte that isn't UTF-8 makes a bad line, which can then be named.
   design.read(io.read(file.path()).utf8_lossy(), chosen.tail)
-}
-
-// The picture would go into the design's own file. A terminal or a pipe loses nothing if it's both
-// read and written, so it doesn't count.
-fn would_overwrite_design(chosen: Options) -> Bool {
-  file = chosen.design else return false
-  if io.stat(file.path())?.kind != :file { return false }
-
-  // A path that's invalid leads to no file, and saving says what's wrong with it.
-  out: Path = chosen.out?.path() else "/dev/stdout"
-  io.is_same_file(file.path(), out) catch io.Error { reason: :invalid, .. } { false }
-}
-
-type Abandoned {}
-
-// Fails just as saving would if there's no folder for `out`, or it's a folder itself. To find out,
-// this starts a save and abandons it, which leaves nothing behind.
-fn try_saving(out: Path) {
-  // What's there already isn't opened twice, since that would end a named pipe's output. If it
-  // can't be looked at, the save says why.
-  found = io.stat(out) catch _ { none }
-  if found is some(there) and there.kind is not :folder { return }
-  io.save_or_print(out, _ => fail Abandoned {}) catch Abandoned(_) {}
 }
 
 fn quarry_for(chosen: Options, plan: Design) -> Quarry {
@@ -169,7 +147,7 @@ fn summary(builder: Larva, cleared: Cleared, chosen: Options, plan: Design) -> T
 
 fn main() -> u8 {
   // No file is touched until it's known that the picture won't go into the design.
-  claim before io.save_or_print(_, _) { would_overwrite_design returned false }
+  claim before io.save_or_print(_, _) { output.would_overwrite returned false }
   claim never uses files except [files.read, io.save_or_print]
 
   chosen = cli.read<Options>("caddis") catch e { return cli.report(e) }
@@ -177,21 +155,23 @@ fn main() -> u8 {
     return io.report(2, "caddis: --design: {system.unquoted_line("{e}")}")
   }
 
-  is_refused = would_overwrite_design(chosen) catch e { return io.report(1, "caddis: {e}") }
+  out = chosen.out?.path()
+  is_refused = output.would_overwrite(chosen.design?.path(), out) catch e {
+    return io.report(1, "caddis: {e}")
+  }
+
   if is_refused {
     return io.report(2, "caddis: the picture would overwrite the design, so choose another --out")
   }
 
-  if chosen.out is some(file) {
-    try_saving(file.path()) catch e { return io.report(1, "caddis: {e}") }
+  if out is some(file) {
+    output.try_saving(file) catch e { return io.report(1, "caddis: {e}") }
   }
 
   builder = build(chosen, plan)
   cleared = finish(builder, chosen)
   picture = draw(builder, cleared, chosen, plan)
-  io.save_or_print(chosen.out?.path(), add => add(picture)) catch e {
-    return io.report(1, "caddis: {e}")
-  }
+  io.save_or_print(out, add => add(picture)) catch e { return io.report(1, "caddis: {e}") }
 
   io.print_error("caddis: {summary(builder, cleared, chosen, plan)}")
   0

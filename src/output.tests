@@ -1,5 +1,4 @@
 import file_details
-import io
 import system
 import server/scenarios { CommandResult, read_file, run_command, write_file }
 import ./main { with_tool }
