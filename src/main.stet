@@ -15,9 +15,6 @@ import ./poster
 import ./quarry { Quarry }
 import ./sheet
 
-// Unless the user counts them out, a lone mix has this much area, as a percentage of the tube's.
-const heap_percent = 110
-
 fn read_design(chosen: Options) -> Design {
   claim if chosen.design is none { succeeds and result.mixes == [chosen.to_mix()] }
 
@@ -56,30 +53,14 @@ fn build(chosen: Options, plan: Design) -> Larva uses nothing {
 
   on = chosen.to_tube()
   source = quarry_for(chosen, plan)
-
-  // There's no telling how much of the tube each of several mixes will cover.
-  is_replenished = chosen.grains is none and plan.mixes.size > 1
-  heap = if chosen.grains is some(count) {
-    source.heap_of(List.filled(plan.mixes.size, count))
-  } else if is_replenished {
-    source.heap_of(plan.mixes.map(mix => source.stock_of(mix, on.area(), chosen.handful)))
-  } else {
-    plan.mixes[0].heap_covering(on.area() * heap_percent / 100, chosen.seed)
-  }
+  stock = source.stock(chosen.grains, on.area(), chosen.handful)
 
   // The prover doesn't reliably find this count by itself.
-  prove every one: Grain { heap.count(loose => loose == one) <= 1 } by {
-    grain.numbered_grains_differ(heap, one)
+  prove every one: Grain { stock.heap.count(loose => loose == one) <= 1 } by {
+    grain.numbered_grains_differ(stock.heap, one)
   }
 
-  larva.build(
-    on,
-    heap,
-    chosen.to_habits(),
-    source.smallest(),
-    plan.chart,
-    if is_replenished { source } else { none },
-  )
+  larva.build(on, stock.heap, chosen.to_habits(), source.smallest(), plan.chart, stock.source)
 }
 
 fn finish(builder: Larva, chosen: Options) -> Cleared uses nothing {

@@ -31,6 +31,17 @@ test "a mix starts with three handfuls, or what fits its share of the tube, and 
     each((9000, 8, 24, 24), (2000, 8, 24, 10), (2000, Int.max_value(), 250, 10), (4, 8, 1, 1))
 
   source = sand_and_pebbles()
-  expect source.mixes.map(mix => source.stock_of(mix, square_mm * 1_000_000, handful))
+  expect source.mixes.map(mix => source.starting_count(mix, square_mm * 1_000_000, handful))
     == [sand, pebbles]
+}
+
+test "only several mixes that weren't counted out are replenished" {
+  several = sand_and_pebbles()
+  expect several.stock(2, 9_000_000_000, 8) == Stock { heap: several.heap_of([2, 2]) }
+  expect several.stock(none, 9_000_000_000, 8)
+    == Stock { heap: several.heap_of([24, 24]), source: several }
+
+  sand = several.mixes[0]
+  expect Quarry { mixes: [sand], seed: 3 }.stock(none, 100_000_000, 8)
+    == Stock { heap: sand.heap_covering(110_000_000, 3) }
 }
