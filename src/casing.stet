@@ -111,6 +111,11 @@ pub fn Case.cement(edit self, added: Grain, spot: Outline) {
   @stones.push(Stone { grain: added, place })
 }
 
+// Returns how much of the tube the grains cover, rounded down.
+pub fn Case.percent_covered(self) -> Int {
+  100 * @stones.sum(stone => stone.place.here.area()) / @tube.area()
+}
+
 // Visits all that a new grain could run into.
 pub fn Case.for_each_obstacle(self, visit: fn(Outline)) {
   for piece in @collar { piece.for_each_copy(visit) }

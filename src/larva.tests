@@ -13,13 +13,9 @@ fn usual() -> Habits { Habits { handful: 6, angles: 12 } }
 // The only stretch when there's no design.
 const whole_length = Stretch { symbol: plain_symbol, from: 0, to: 1 }
 
-fn coverage(builder: Larva) -> Int {
-  100 * builder.case.stones.sum(stone => stone.place.here.area()) / builder.case.tube.area()
-}
-
 test "the larva fills the tube, and leaves the rest in the heap" {
   builder = build(cone(), assorted().heap_of(150, 1), usual(), 2000)
-  expect builder.has_finished() and coverage(builder) >= 70
+  expect builder.has_finished() and builder.case.percent_covered() >= 70
   numbers = builder.case.stones.map(stone => stone.grain.number) + builder.heap.map(it => it.number)
   expect numbers.sorted() == List.filled_by(150, number => number)
 }
@@ -27,7 +23,8 @@ test "the larva fills the tube, and leaves the rest in the heap" {
 test "trying more grains and angles makes a tighter case" {
   heap = assorted().heap_of(150, 2)
   careless = build(cone(), heap, Habits { handful: 1, angles: 1 }, 2000)
-  expect coverage(careless) + 5 < coverage(build(cone(), heap, usual(), 2000))
+  careful = build(cone(), heap, usual(), 2000)
+  expect careless.case.percent_covered() + 5 < careful.case.percent_covered()
 }
 
 test "a small heap is used up, and leaves the case unfinished" {
