@@ -1,5 +1,5 @@
 // Slow, plain versions of the scoring and the seating. They look at every outline in the case, and
-// call nothing in notch.stet.
+// call nothing in notch.stet, seating.stet, score.stet or zone.stet.
 import ./casing { Case }
 import ./outline { Outline, are_apart, are_touching }
 import ./shape { Shape, Vector }
