@@ -12,11 +12,18 @@ import ./zone { Zone }
 // grid can't make it overlap. That leaves it well within touching distance.
 const clearance = 4.0
 
+// Returns how many times its real size a grain is while it's seated, which moves even its nearest
+// edge out by the clearance.
+fn swelling(inner_radius: F64) -> F64 { 1.0 + clearance / inner_radius }
+
 // The grains around a notch, as seen from the bottom of it, which is `height` up the tube.
 pub type Notch { view: Frame, height: F64, neighbors: List<Zone> }
 
 // `widest` is the longest distance across any grain that will be tried here.
 pub fn Notch.new(built: Case, view: Frame, widest: F64) -> Notch {
+  // A seat's center is at most half a grain to the side, and never below the bottom. Its corners
+  // are less than a whole grain from there, even when it's swollen, and its feelers go on from
+  // those.
   reach = 1.5 * widest + score.feeler_length(widest)
   var neighbors = List<Zone>()
   built.for_each_obstacle(obstacle => {
@@ -35,17 +42,17 @@ pub fn Notch.new(built: Case, view: Frame, widest: F64) -> Notch {
 
 // Returns where the center of a grain comes to rest. The grain is centered on the origin.
 fn Notch.seat(self, turned: Shape) -> Vector {
-  inner_radius = turned.inner_radius()
-  flipped = Zone(turned.mapped(corner => corner.times(-1.0 - clearance / inner_radius)))
-  half_width = (flipped.high.x - flipped.low.x) / 2.0
+  scale = swelling(turned.inner_radius())
+  flipped = Zone(turned.mapped(corner => corner.times(-scale)))
+  window = Window { width: flipped.high.x - flipped.low.x }
   others = zone.near_box(
     @neighbors,
-    Vector { x: -half_width, y: 0.0 }.minus(flipped.high),
-    Vector { x: half_width, y: F64.infinity() }.minus(flipped.low),
+    Vector { x: -window.half_width(), y: 0.0 }.minus(flipped.high),
+    Vector { x: window.half_width(), y: window.top }.minus(flipped.low),
   )
 
-  // The bottom of a notch is on a grain or the collar, so there's always a first hit.
-  settle(flipped, others, Window { half_width, bottom: 0.0, top: F64.infinity() })
+  // The window has no top, so there's always a place above the others.
+  settle(flipped, others, window, goal: Vector { x: 0.0, y: 0.0 })
     else panic("a grain that's lowered straight into a notch lands on something")
 }
 
@@ -72,32 +79,40 @@ const rounding_margin = 25.0
 // The corners of a polygon that nearly fills a circle of radius 1.
 const disc_corners: List<Vector> = List.filled_by(16, at => Vector.toward(tau * F64(at) / 16.0))
 
+// A neighbor counts as buried if it ends this share of the disc's radius below the bottom of the
+// notch. The disc is seldom stopped by those, and looking at them takes time. Any depth would be
+// safe, since leaving out a neighbor can only let the disc in.
+const buried_depth = 1.0 / 6.0
+
 // Returns true only if, at any angle, the grain's seat would have its center higher than `top`, or
 // a corner higher than `mouth`. This costs about as much as one angle.
 //
-// However it's turned, the grain covers a disc around its center. So it's shut out if there's no
-// place for that disc, as far to the side as any seat can be, and as high as it may be.
+// However it's turned, the grain covers a disc around its center. So a seat with room would be a
+// free place for that disc too, and if the disc has none, the grain has no such seat.
 pub fn Notch.shuts_out(self, loose: Outline, top: F64, mouth: F64) -> Bool {
   // Most notches have so much room above them that it isn't worth looking.
   if min(top, mouth) - @height > F64(loose.bounds.width() + loose.bounds.height()) { return false }
 
   body = Shape.of(loose)
   radius = body.inner_radius()
-  half_width = (1.0 + clearance / radius) * body.diameter() / 2.0
-  headroom = min(top, mouth - radius) - @height + rounding_margin
+  disc = Zone(Shape { corners: disc_corners.map(corner => corner.times(radius)) })
 
-  // The disc starts as high as it may be, where it often hits nothing, with the window below it.
-  lift = Vector { x: 0.0, y: headroom }
-  flipped = Zone(Shape { corners: disc_corners.map(it => it.times(radius).minus(lift)) })
+  // This window holds the center of every seat with room. At no angle is the swollen grain wider
+  // than its diameter, and a corner is always at least a radius above the center.
+  window = Window {
+    width: swelling(radius) * body.diameter(),
+    top: min(top, mouth - radius) - @height + rounding_margin,
+  }
 
-  // Leaving out a neighbor can only let the disc in, and those that are buried seldom matter.
   others = zone.near_box(
     @neighbors,
-    Vector { x: -half_width - radius, y: -radius / 6.0 },
-    Vector { x: half_width + radius, y: headroom + radius },
+    Vector { x: -window.half_width() - radius, y: -buried_depth * radius },
+    Vector { x: window.half_width() + radius, y: window.top + radius },
   )
 
-  settle(flipped, others, Window { half_width, bottom: -headroom, top: 0.0 }) is none
+  // Any free place will do, and the top of the window is the likeliest. A disc is the same upside
+  // down, so it needn't be flipped.
+  settle(disc, others, window, goal: Vector { x: 0.0, y: window.top }) is none
 }
 
 // Returns the score of a seated grain, which is lower the snugger it is.

@@ -1,21 +1,25 @@
-// Finds a place for a grain that hits none of its neighbors.
+// Finds a place for a grain that hits none of its neighbors. Places are as seen from the bottom of
+// a notch, which is the origin.
 //
 // A grain at a fixed angle hits a neighbor just when its center is inside a certain convex zone,
-// the Minkowski sum of the neighbor and the grain turned upside down. So the grain's seat is the
-// point on a zone's edge that's nearest the bottom of the notch and inside no other zone.
+// the Minkowski sum of the neighbor and the grain turned upside down. So if it can't be at its
+// goal, the nearest place where it can is on a zone's edge and inside no other zone.
 import ./shape { Vector }
 import ./zone { Span, Zone, depth_in_sum, minkowski_sum }
 
-// Where a grain's center may go, which is at most `half_width` to either side of the origin.
-pub data Window { half_width: F64, bottom: F64, top: F64 }
+// Where the center of a grain that's this wide may go: up to half its width to either side of the
+// origin, and from the origin up to `top`.
+pub data Window { width: F64, top: F64 = F64.infinity() }
+
+pub fn Window.half_width(self) -> F64 { @width / 2.0 }
 
 // Returns the part of a line that's in the window.
 fn Window.part_of(self, start: Vector, step: Vector) -> Span? {
   var from = 0.0, to = 1.0
   limits = [
-    (start.y - @bottom, step.y),
-    (@half_width - start.x, -step.x),
-    (@half_width + start.x, step.x),
+    (start.y, step.y),
+    (@half_width() - start.x, -step.x),
+    (@half_width() + start.x, step.x),
     (@top - start.y, -step.y),
   ]
 
@@ -36,15 +40,16 @@ fn escape(blocked: [Span], start: F64) -> [F64; 2] {
   [back, ahead]
 }
 
-// Returns the point in the window that's nearest the origin, on a zone's edge and inside no zone.
-fn nearest_free_point(zones: [Zone], window: Window) -> Vector? {
+// Returns the point in the window that's nearest the goal, on a zone's edge and inside no zone.
+fn nearest_free_point(zones: [Zone], window: Window, goal: Vector) -> Vector? {
   var nearest: Vector? = none, least = F64.infinity(), blocked = List<Span>()
   for owner, zone in zones {
     for at, start in zone.shape.corners {
       step = zone.shape.edge(at)
       allowed = window.part_of(start, step) else continue
-      ideal = (-start.dot(step) / step.dot(step)).clamp(allowed.from, allowed.to)
-      if start.plus(step.times(ideal)).length() >= least { continue }
+      from_goal = start.minus(goal)
+      ideal = (-from_goal.dot(step) / step.dot(step)).clamp(allowed.from, allowed.to)
+      if from_goal.plus(step.times(ideal)).length() >= least { continue }
 
       blocked.clear()
       for index, other in zones {
@@ -52,10 +57,10 @@ fn nearest_free_point(zones: [Zone], window: Window) -> Vector? {
       }
 
       for position in escape(blocked, ideal) {
-        point = start.plus(step.times(position))
-        if allowed.from <= position <= allowed.to and point.length() < least {
-          nearest = point
-          least = point.length()
+        distance = from_goal.plus(step.times(position)).length()
+        if allowed.from <= position <= allowed.to and distance < least {
+          nearest = start.plus(step.times(position))
+          least = distance
         }
       }
     }
@@ -81,16 +86,22 @@ fn worst_hit(neighbors: [read Zone], flipped: Zone, center: Vector) -> Int? {
   worst
 }
 
-// Returns the place in the window that's nearest the origin, where a grain's center can be without
-// its hitting any of the others. `flipped` is the grain turned upside down.
+// Returns the place in the window that's nearest the goal, where a grain's center can be without
+// its hitting any of the others, or none if there's no such place. The goal is tried first.
+// `flipped` is the grain turned upside down.
 //
 // A pebble may be over hundreds of specks, and only a few of them hold it up. So this places it
 // among just those that it has hit so far, until it hits no other.
-pub fn settle(flipped: Zone, take others: List<read Zone>, window: Window) -> Vector? {
-  var zones = List<Zone>(), center = Vector { x: 0.0, y: 0.0 }
+pub fn settle(
+  flipped: Zone,
+  take others: List<read Zone>,
+  window: Window,
+  goal: Vector,
+) -> Vector? {
+  var zones = List<Zone>(), center = goal
   while worst_hit(others, flipped, center) is some(at) {
     zones.push(Zone(minkowski_sum(others.swap_remove(at).shape, flipped.shape)))
-    center = try nearest_free_point(zones, window)
+    center = try nearest_free_point(zones, window, goal)
   }
 
   center
