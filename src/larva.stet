@@ -6,7 +6,8 @@ import ./notch { Notch }
 import ./outline { Outline }
 import ./quarry { Quarry }
 import ./rim { Rim }
-import ./shape { Shape, Vector }
+import ./room { Room, stays_below_mouth }
+import ./shape { Shape }
 import ./tube { Tube }
 
 // How many grains the larva tries in each notch, and at how many angles it tries each.
@@ -23,10 +24,6 @@ fn snuggest(fits: [Fit]) -> Fit? {
   }
 
   fits.min_by(fit => fit.slack)
-}
-
-fn stays_below_mouth(on: Tube, spot: Outline) -> Bool {
-  spot.corners.all(corner => on.height_of(Vector.of(corner)) <= F64(on.length))
 }
 
 // Returns where the first few grains of a mix are, among those at `from..to`.
@@ -111,60 +108,55 @@ fn Larva.stretches(self, column: Int, height: Int) -> List<Stretch> {
   @chart.stretches(@rim.way_around(column), Share { part: height, whole: @case.tube.length })
 }
 
-// A center that's exactly at a stretch's top can be measured this many micrometers too high.
-const float_error = 1e-6
+// Returns the room that a stretch leaves over the notch at a column.
+fn Larva.room_in(self, column: Int, stretch: Stretch) -> Room {
+  claim result.tube == @case.tube and result.bottom == @rim.heights[column]
+  claim result.top_row == stretch.to and result.row_count == @chart.columns[0].size
 
-fn top_of(on: Tube, chart: Chart, stretch: Stretch) -> F64 {
-  F64(stretch.to * on.length) / F64(chart.row_count())
+  Room {
+    tube: @case.tube,
+    bottom: @rim.heights[column],
+    top_row: stretch.to,
+    row_count: @chart.row_count(),
+  }
 }
 
-// The seat doesn't stick out of the mouth, and its center is no higher than the stretch's top.
-fn has_room(on: Tube, chart: Chart, stretch: Stretch, spot: Outline) -> Bool {
-  top = top_of(on, chart, stretch)
-  stays_below_mouth(on, spot) and on.height_of(Shape.of(spot).center()) <= top + float_error
-}
-
-// The grain is so large that there's room for it at no angle. Seating a pebble on sand is slow, and
-// a thin stripe asks for it at every notch.
-fn Larva.is_too_large(self, heap_index: Int, target: Notch, stretch: Stretch) -> Bool {
-  top = top_of(@case.tube, @chart, stretch)
-  target.shuts_out(@heap[heap_index].outline, top, mouth: F64(@case.tube.length))
-}
-
-// Tries each grain of the stretch's handful at each angle, and keeps those that there's room for.
-fn Larva.try_handful(self, target: Notch, stretch: Stretch) -> List<Fit> {
+// Returns the seats that there's room for, of each grain of the mix's handful at each angle. It
+// saves time by not seating a grain that the room rules out.
+fn Larva.try_handful(self, symbol: Char, target: Notch, room: Room) -> List<Fit> {
   // Each fit is a seat of its own grain, and has that seat's score.
   claim every fit in result {
-    @handful(stretch.symbol).has(fit.heap_index)
+    @handful(symbol).has(fit.heap_index)
       and target.seats(@heap[fit.heap_index].outline, @habits.angles).has(fit.spot)
-      and has_room(@case.tube, @chart, stretch, fit.spot)
+      and room.holds(fit.spot)
       and fit.slack == target.slack(fit.spot)
   }
 
-  // No other seat is left out, unless its grain was found to be too large.
-  claim every at in @handful(stretch.symbol) {
+  // No other seat is left out, unless its grain was ruled out.
+  claim every at in @handful(symbol) {
     every spot in target.seats(@heap[at].outline, @habits.angles) {
-      if has_room(@case.tube, @chart, stretch, spot) and not @is_too_large(at, target, stretch) {
+      if room.must_keep(target, @heap[at].outline, spot) {
         any fit in result { fit.spot == spot }
       }
     }
   }
 
   var fits = List<Fit>()
-  held = @handful(stretch.symbol)
+  held = @handful(symbol)
   for done, heap_index in held {
     // No seat has been left out so far. Without this, the proof takes a long search.
     invariant every at in held[..done] {
       every spot in target.seats(@heap[at].outline, @habits.angles) {
-        if has_room(@case.tube, @chart, stretch, spot) and not @is_too_large(at, target, stretch) {
+        if room.must_keep(target, @heap[at].outline, spot) {
           any fit in fits { fit.spot == spot }
         }
       }
     }
 
-    if @is_too_large(heap_index, target, stretch) { continue }
-    for spot in target.seats(@heap[heap_index].outline, @habits.angles) {
-      if has_room(@case.tube, @chart, stretch, spot) {
+    loose = @heap[heap_index].outline
+    if room.rules_out(target, loose) { continue }
+    for spot in target.seats(loose, @habits.angles) {
+      if room.holds(spot) {
         fits.push(Fit { heap_index, spot, slack: target.slack(spot) })
       }
     }
@@ -226,6 +218,7 @@ fn Larva.try_stretch(edit self, column: Int, stretch: Stretch) -> Bool {
 
   spec before = old self
   spec target = before.notch_at(column, stretch.symbol)
+  spec room = before.room_in(column, stretch)
   spec count = before.case.stones.size
 
   // A handful with no fit only loses its turn.
@@ -236,26 +229,26 @@ fn Larva.try_stretch(edit self, column: Int, stretch: Stretch) -> Bool {
   claim @case.stones.size == if result { count + 1 } else { count }
   claim if @case.stones.get(count) is some(added) {
     added.grain.symbol == stretch.symbol
-      and has_room(@case.tube, @chart, stretch, added.place.here)
+      and room.holds(added.place.here)
       and any at in before.handful(stretch.symbol) {
         added.grain == before.heap[at]
           and target.seats(before.heap[at].outline, @habits.angles).has(added.place.here)
       }
   }
 
-  // If any that wasn't found too large has a seat with room, then one is cemented, and no such seat
+  // If any that wasn't ruled out has a seat with room, then one is cemented, and no such seat
   // is snugger.
   claim every at in before.handful(stretch.symbol) {
     every spot in target.seats(before.heap[at].outline, @habits.angles) {
-      if has_room(@case.tube, @chart, stretch, spot)
-          and not before.is_too_large(at, target, stretch) {
+      if room.must_keep(target, before.heap[at].outline, spot) {
         @case.stones.get(count) is some(added)
           and target.slack(added.place.here) <= target.slack(spot)
       }
     }
   }
 
-  @fill(stretch.symbol, @try_handful(@notch_at(column, stretch.symbol), stretch))
+  symbol = stretch.symbol
+  @fill(symbol, @try_handful(symbol, @notch_at(column, symbol), @room_in(column, stretch)))
 }
 
 // Takes one turn: cements a grain in the notch, or closes it, or finds a mix empty.
@@ -292,7 +285,7 @@ fn Larva.work(edit self, column: Int) {
   claim if @case.stones.get(count) is some(added) {
     any stretch in above {
       added.grain.symbol == stretch.symbol
-        and has_room(@case.tube, @chart, stretch, added.place.here)
+        and (old self).room_in(column, stretch).holds(added.place.here)
     }
   }
 

@@ -3,6 +3,7 @@ import ./chart { chart_of }
 import ./fixtures { block_around, polygon, slate }
 import ./grain { Mix, Mineral }
 import ./plain
+import ./shape { Vector }
 
 fn cone() -> Tube { Tube { tail: 30_000, mouth: 45_000, length: 20_000 } }
 
@@ -12,6 +13,10 @@ fn usual() -> Habits { Habits { handful: 6, angles: 12 } }
 
 // The only stretch when there's no design.
 const whole_length = Stretch { symbol: plain_symbol, from: 0, to: 1 }
+
+fn Larva.fits_at(self, column: Int, stretch: Stretch) -> List<Fit> {
+  @try_handful(stretch.symbol, @notch_at(column, stretch.symbol), @room_in(column, stretch))
+}
 
 test "the larva fills the tube, and leaves the rest in the heap" {
   builder = build(cone(), assorted().heap_of(150, 1), usual(), 2000)
@@ -41,7 +46,7 @@ test "grains that are too large for the tube's length are all rejected" {
 
 test "each grain of the handful is tried at each angle, and the losers wait their turn" {
   var builder = Larva(cone(), assorted().heap_of(8, 5), Habits { handful: 3, angles: 2 }, 2000)
-  fits = builder.try_handful(builder.notch_at(0, plain_symbol), whole_length)
+  fits = builder.fits_at(0, whole_length)
   expect fits.map(fit => fit.heap_index) == [0, 0, 1, 1, 2, 2]
   expect fits[0].spot != fits[1].spot
   expect builder.fill(plain_symbol, fits)
@@ -82,7 +87,7 @@ test "each fit is as deep as it can go, and its score is the average gap around 
   var builder = Larva(on, mix.heap_of(40, 7), Habits { handful: 2, angles: 3 }, mix.smallest())
   while not builder.heap.is_empty() and builder.rim.deepest_notch() is some(column) {
     obstacles = plain.obstacles_in(builder.case)
-    for fit in builder.try_handful(builder.notch_at(column, plain_symbol), whole_length) {
+    for fit in builder.fits_at(column, whole_length) {
       expect not plain.has_deeper_seat(fit.spot, builder.rim.frame(column), obstacles)
       expect (F64(fit.slack) / 1e6 - plain.average_gap(fit.spot, obstacles)).abs() < 0.001
     }
@@ -121,14 +126,6 @@ test "handfuls go through the heap in order, and start over at its end" (seed: I
     queue =
       (queue[tried.size..] + tried).filter(number => builder.heap.any(it => it.number == number))
   }
-}
-
-test "a grain may reach the mouth, but not pass it" {
-  // This tube's tip is 40 mm below the origin, so its mouth goes through (±36, 8) and (0, 20) mm.
-  (x, y) = each((0, 20_000), (36_000, 8000), (-36_000, 8000))
-  top = each(-1, 1)
-  spot = polygon([(0, 0), (10, 0), (x, y + top)])
-  expect stays_below_mouth(cone(), spot) == (top < 0)
 }
 
 test "a notch that nothing fits is closed for an eighth of the narrowest grain to either side" {
@@ -283,8 +280,8 @@ test "no fit is lost by passing over the grains that are too large" (seed: Int, 
       target = builder.notch_at(column, stretch.symbol)
       spots =
         builder.handful(stretch.symbol).flat_map(at => target.seats(builder.heap[at].outline, 4))
-      expect builder.try_handful(target, stretch).map(fit => fit.spot)
-        == spots.filter(spot => has_room(on, stripes, stretch, spot))
+      expect builder.fits_at(column, stretch).map(fit => fit.spot)
+        == spots.filter(spot => builder.room_in(column, stretch).holds(spot))
     }
 
     builder.work(column)

@@ -90,9 +90,6 @@ const buried_depth = 1.0 / 6.0
 // However it's turned, the grain covers a disc around its center. So a seat with room would be a
 // free place for that disc too, and if the disc has none, the grain has no such seat.
 pub fn Notch.shuts_out(self, loose: Outline, top: F64, mouth: F64) -> Bool {
-  // Most notches have so much room above them that it isn't worth looking.
-  if min(top, mouth) - @height > F64(loose.bounds.width() + loose.bounds.height()) { return false }
-
   body = Shape.of(loose)
   radius = body.inner_radius()
   disc = Zone(Shape { corners: disc_corners.map(corner => corner.times(radius)) })
