@@ -132,7 +132,7 @@ fn Larva.try_handful(self, symbol: Char, target: Notch, room: Room) -> List<Fit>
       and fit.slack == target.slack(fit.spot)
   }
 
-  // No other seat is left out, unless its grain was ruled out.
+  // No other seat is left out, unless the room is less than ample and its grain was ruled out.
   claim every at in @handful(symbol) {
     every spot in target.seats(@heap[at].outline, @habits.angles) {
       if room.must_keep(target, @heap[at].outline, spot) {
@@ -236,8 +236,8 @@ fn Larva.try_stretch(edit self, column: Int, stretch: Stretch) -> Bool {
       }
   }
 
-  // If any that wasn't ruled out has a seat with room, then one is cemented, and no such seat
-  // is snugger.
+  // If the handful has a seat that must be kept, then a grain is cemented, and no such seat is
+  // snugger. Where the room is ample, that's every seat with room.
   claim every at in before.handful(stretch.symbol) {
     every spot in target.seats(before.heap[at].outline, @habits.angles) {
       if room.must_keep(target, before.heap[at].outline, spot) {

@@ -28,6 +28,12 @@ pub fn Outline.new(take corners: List<Point>) -> Outline {
   require corners.size >= 3
   claim result.corners == old corners
 
+  // The bounds are no wider or taller than they need to be.
+  claim (any corner in result.corners { corner.x == result.bounds.left })
+    and (any corner in result.corners { corner.x == result.bounds.right })
+    and (any corner in result.corners { corner.y == result.bounds.bottom })
+    and any corner in result.corners { corner.y == result.bounds.top }
+
   first = corners[0]
   var bounds = Bounds { left: first.x, right: first.x, bottom: first.y, top: first.y }
   for corner in corners {

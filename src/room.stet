@@ -23,9 +23,19 @@ pub fn Room.holds(self, spot: Outline) -> Bool {
     and @tube.height_of(Shape.of(spot).center()) <= @top() + float_error
 }
 
-// Returns true only for a grain that there's room for at no angle. Seating a pebble on sand is
-// slow, and a thin stripe asks for it at every notch.
+// From the notch's bottom to the stretch's top is at least the grain's width plus its height.
+pub spec fn Room.is_ample_for(self, loose: Outline) -> Bool {
+  box = loose.bounds
+  (box.right - box.left + box.top - box.bottom) * @row_count
+    <= @top_row * @tube.length - @bottom * @row_count
+}
+
+// Returns true only for a grain that there's room for at no angle, though that's geometry in floats
+// and is only tested. Seating a pebble on sand is slow, and a thin stripe asks for it at every
+// notch.
 pub fn Room.rules_out(self, target: Notch, loose: Outline) -> Bool {
+  claim if @is_ample_for(loose) { not result }
+
   // Most notches have so much room above them that it isn't worth looking.
   ample_top = @bottom + loose.bounds.width() + loose.bounds.height()
   if ample_top * @row_count <= @top_row * @tube.length { return false }
@@ -33,7 +43,8 @@ pub fn Room.rules_out(self, target: Notch, loose: Outline) -> Bool {
   target.shuts_out(loose, @top(), mouth: F64(@tube.length))
 }
 
-// The larva may not leave out this seat of a grain.
+// The larva may not leave out this seat of a grain. Where the room is ample, that's every seat that
+// it holds, whatever `rules_out` does.
 pub spec fn Room.must_keep(self, target: Notch, loose: Outline, spot: Outline) -> Bool {
-  @holds(spot) and not @rules_out(target, loose)
+  @holds(spot) and (@is_ample_for(loose) or not @rules_out(target, loose))
 }
