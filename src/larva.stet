@@ -1,7 +1,7 @@
 // Builds a case as a larva does, one grain at a time.
 import ./casing { Case }
 import ./chart { Chart, Share, Stretch }
-import ./grain { Grain, plain_symbol }
+import ./grain { Grain }
 import ./notch { Notch }
 import ./outline { Outline }
 import ./quarry { Quarry }
@@ -49,8 +49,6 @@ fn positions_of(heap: [Grain], symbol: Char, from: Int, to: Int, most: Int) -> L
   found
 }
 
-pub const plain_chart = Chart.filled(plain_symbol)
-
 pub type Larva {
   pub readonly case: Case,
   pub readonly heap: List<Grain>,
@@ -76,7 +74,7 @@ fn Larva.new(
   take heap: List<Grain>,
   habits: Habits,
   smallest_grain: Int,
-  chart: Chart = plain_chart,
+  chart: Chart,
 ) -> Larva {
   Larva { case: Case(on), heap, rim: Rim(on, smallest_grain), habits, chart }
 }
@@ -328,15 +326,16 @@ fn Larva.replace(edit self, symbol: Char, source: Quarry) {
   @heap.push(fresh)
 }
 
-// Works until the case reaches the mouth all around, or a mix that's needed is used up. If there's
-// a `source`, each grain that's cemented is replaced from it.
+// Works until no notch is open, or a mix that's needed is used up. A notch that nothing fits is
+// closed, so even a finished case may be bare. If there's a `source`, each grain that's cemented is
+// replaced from it.
 pub fn build(
   on: Tube,
   heap: [Grain],
   habits: Habits,
   smallest_grain: Int,
-  chart: Chart = plain_chart,
-  source: Quarry? = none,
+  chart: Chart,
+  source: Quarry?,
 ) -> Larva {
   // No grain is lost or used twice, and none is made up but the source's.
   claim every one: Grain {
@@ -392,5 +391,5 @@ pub fn build(
   builder
 }
 
-// This is false if a mix ran out first.
+// No notch is open. This is false if a mix ran out first.
 pub fn Larva.has_finished(self) -> Bool { @rim.deepest_notch() is none }

@@ -1,7 +1,7 @@
 import random
 import ./chart { chart_of }
 import ./fixtures { block_around, polygon, slate }
-import ./grain { Mix, Mineral }
+import ./grain { Mineral, Mix, plain_symbol }
 import ./plain
 import ./shape { Vector }
 
@@ -14,12 +14,21 @@ fn usual() -> Habits { Habits { handful: 6, angles: 12 } }
 // The only stretch when there's no design.
 const whole_length = Stretch { symbol: plain_symbol, from: 0, to: 1 }
 
+// These two are for a case with no design, and a heap that isn't replenished.
+fn plain_larva(on: Tube, heap: [Grain], habits: Habits, smallest_grain: Int) -> Larva {
+  Larva(on, copy heap, habits, smallest_grain, Chart.filled(plain_symbol))
+}
+
+fn plain_build(on: Tube, heap: [Grain], habits: Habits, smallest_grain: Int) -> Larva {
+  build(on, heap, habits, smallest_grain, Chart.filled(plain_symbol), source: none)
+}
+
 fn Larva.fits_at(self, column: Int, stretch: Stretch) -> List<Fit> {
   @try_handful(stretch.symbol, @notch_at(column, stretch.symbol), @room_in(column, stretch))
 }
 
 test "the larva fills the tube, and leaves the rest in the heap" {
-  builder = build(cone(), assorted().heap_of(150, 1), usual(), 2000)
+  builder = plain_build(cone(), assorted().heap_of(150, 1), usual(), 2000)
   expect builder.has_finished() and builder.case.percent_covered() >= 70
   numbers = builder.case.stones.map(stone => stone.grain.number) + builder.heap.map(it => it.number)
   expect numbers.sorted() == List.filled_by(150, number => number)
@@ -27,25 +36,26 @@ test "the larva fills the tube, and leaves the rest in the heap" {
 
 test "trying more grains and angles makes a tighter case" {
   heap = assorted().heap_of(150, 2)
-  careless = build(cone(), heap, Habits { handful: 1, angles: 1 }, 2000)
-  careful = build(cone(), heap, usual(), 2000)
+  careless = plain_build(cone(), heap, Habits { handful: 1, angles: 1 }, 2000)
+  careful = plain_build(cone(), heap, usual(), 2000)
   expect careless.case.percent_covered() + 5 < careful.case.percent_covered()
 }
 
 test "a small heap is used up, and leaves the case unfinished" {
   count = each(0, 1, 9)
-  builder = build(cone(), assorted().heap_of(count, 3), usual(), 2000)
+  builder = plain_build(cone(), assorted().heap_of(count, 3), usual(), 2000)
   expect builder.case.stones.size == count and not builder.has_finished()
 }
 
 test "grains that are too large for the tube's length are all rejected" {
   short = Tube { tail: 30_000, mouth: 30_000, length: 300 }
-  builder = build(short, assorted().heap_of(20, 4), usual(), 2000)
+  builder = plain_build(short, assorted().heap_of(20, 4), usual(), 2000)
   expect builder.heap.size == 20 and builder.has_finished()
 }
 
 test "each grain of the handful is tried at each angle, and the losers wait their turn" {
-  var builder = Larva(cone(), assorted().heap_of(8, 5), Habits { handful: 3, angles: 2 }, 2000)
+  var builder =
+    plain_larva(cone(), assorted().heap_of(8, 5), Habits { handful: 3, angles: 2 }, 2000)
   fits = builder.fits_at(0, whole_length)
   expect fits.map(fit => fit.heap_index) == [0, 0, 1, 1, 2, 2]
   expect fits[0].spot != fits[1].spot
@@ -55,7 +65,7 @@ test "each grain of the handful is tried at each angle, and the losers wait thei
 
 test "a cemented grain is only turned and moved" (seed: Int) {
   quick = Habits { handful: 2, angles: 5 }
-  for stone in build(cone(), assorted().heap_of(10, seed), quick, 2000).case.stones {
+  for stone in plain_build(cone(), assorted().heap_of(10, seed), quick, 2000).case.stones {
     loose = Shape.of(stone.grain.outline)
     placed = Shape.of(stone.place.here)
     expect placed.corners.size == loose.corners.size and stone.place.here.area() > 0
@@ -72,7 +82,7 @@ test "a cemented grain is only turned and moved" (seed: Int) {
 test "each grain goes over what was then the deepest notch" {
   tall = Tube { tail: 30_000, mouth: 45_000, length: 90_000 }
   var rim = Rim(tall, 2000)
-  for stone in build(tall, assorted().heap_of(80, 6), usual(), 2000).case.stones {
+  for stone in plain_build(tall, assorted().heap_of(80, 6), usual(), 2000).case.stones {
     column = rim.deepest_notch() else panic("the case is unfinished")
     placed = Shape.of(stone.place.here)
     center = rim.frame(column).to_local(placed.center())
@@ -84,7 +94,8 @@ test "each grain goes over what was then the deepest notch" {
 test "each fit is as deep as it can go, and its score is the average gap around it" {
   on = each(cone(), Tube { tail: 30_000, mouth: 30_000, length: 20_000 })
   mix = each(assorted(), Mix { sizes: [1000, 1000, 7000], minerals: [:slate] })
-  var builder = Larva(on, mix.heap_of(40, 7), Habits { handful: 2, angles: 3 }, mix.smallest())
+  var builder =
+    plain_larva(on, mix.heap_of(40, 7), Habits { handful: 2, angles: 3 }, mix.smallest())
   while not builder.heap.is_empty() and builder.rim.deepest_notch() is some(column) {
     obstacles = plain.obstacles_in(builder.case)
     for fit in builder.fits_at(column, whole_length) {
@@ -98,7 +109,7 @@ test "each fit is as deep as it can go, and its score is the average gap around 
 
 test "the larva sees all that a grain could feel from the far side of a notch" {
   specks = Mix { sizes: [1000], minerals: [:garnet] }.heap_of(60, 1)
-  var builder = build(cone(), specks, Habits { handful: 1, angles: 1 }, 1000)
+  var builder = plain_build(cone(), specks, Habits { handful: 1, angles: 1 }, 1000)
   builder.heap = Mix { sizes: [7000], minerals: [:garnet] }.heap_of(1, 1)
   loose = Shape.of(builder.heap[0].outline)
   aside = Vector { x: each(-0.5, 0.5) * loose.diameter(), y: 0.0 }
@@ -117,7 +128,8 @@ test "of two fits that score the same, the one that was tried first wins" {
 
 test "handfuls go through the heap in order, and start over at its end" (seed: Int) {
   handful = each(1, 3, 5)
-  var builder = Larva(cone(), assorted().heap_of(9, seed), Habits { handful, angles: 1 }, 2000)
+  var builder =
+    plain_larva(cone(), assorted().heap_of(9, seed), Habits { handful, angles: 1 }, 2000)
   var queue = List.filled_by(9, number => number)
   while not queue.is_empty() and builder.rim.deepest_notch() is some(column) {
     tried = copy queue.first_items(handful)
@@ -134,7 +146,7 @@ test "a notch that nothing fits is closed for an eighth of the narrowest grain t
   })
 
   // The columns are 0.5 mm wide.
-  var builder = Larva(Tube { tail: 80_000, mouth: 80_000, length: 300 }, heap, usual(), 3000)
+  var builder = plain_larva(Tube { tail: 80_000, mouth: 80_000, length: 300 }, heap, usual(), 3000)
   builder.work(0)
   expect builder.heap == heap
   expect builder.rim.heights == [300, 300, 300] + List.filled(155, 0) + [300, 300]
@@ -200,7 +212,7 @@ test "the larva stops at an empty mix, even if a later stretch has a fit" {
 
 test "an empty mix doesn't stop the larva until it's needed" {
   builder = larva_for("b a", [('a', 2000), ('a', 2000)])
-  built = build(builder.case.tube, builder.heap, builder.habits, 3000, builder.chart)
+  built = build(builder.case.tube, builder.heap, builder.habits, 3000, builder.chart, none)
   expect built.cemented() == [0, 1] and built.ran_out_of == 'a'
 }
 

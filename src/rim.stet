@@ -10,6 +10,7 @@ const columns_per_grain = 6
 // The columns are spaced evenly around the tube, starting at the seam.
 data Columns { tube: Tube, count: Int }
 
+// A column that's been closed has the mouth's height, however low its grains are.
 pub type Rim { columns: Columns, pub readonly heights: List<Int> }
   claim @heights.size == @columns.count
 
@@ -28,7 +29,8 @@ pub fn Rim.level(self, column: Int) -> Int {
   max(@heights[column], max(left, right))
 }
 
-// Returns the column of the deepest notch, or none if the rim has reached the mouth all around.
+// Returns the column of the deepest notch, or none if no notch is open. The case may still be bare
+// then, since a closed column only counts as being at the mouth.
 pub fn Rim.deepest_notch(self) -> Int? {
   claim match result {
     some(notch) => 0 <= notch < @heights.size
@@ -101,7 +103,7 @@ fn Columns.tops(self, spot: Outline) -> List<Top> {
 }
 
 // Each column is as high as the highest of these grains there, or 0 if it's bare, or else it's been
-// closed at the mouth.
+// closed.
 pub spec fn Rim.follows(self, on: Tube, spots: [Outline]) -> Bool {
   mouth = on.length
   @columns.tube == on
@@ -139,5 +141,5 @@ pub fn Rim.columns_near(self, column: Int, reach: Int) -> List<Int> {
   List.filled_by(2 * side + 1, at => (column - side + at).floor_mod(@heights.size))
 }
 
-// Closes a column for good.
+// Closes a column for good, by giving it the mouth's height, so that no notch is found there again.
 pub fn Rim.seal(edit self, column: Int) { @heights[column] = @columns.tube.length }
