@@ -209,7 +209,8 @@ The proofs stop short of these.
   grains that overlap, float, or are missing, dented or the wrong size, and for a layout that isn't
   life size or runs off the page. It measures the lettering in one wide font, DejaVu Serif.
 - The audit also lays the drawn grains down again in order, and checks that each went over the
-  deepest notch. It excuses notches beside a grain that's near the mouth, which may have been closed.
+  deepest notch. It excuses notches beside a grain that's near the mouth, which may have been
+  closed.
 - With a design, the audit checks that each grain is from a stretch at or above its notch, isn't
   centered above it, and didn't pass over one that had room to spare. On the two mugs in designs/,
   most of the grains in every cell have to be of that cell's mix.
