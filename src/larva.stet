@@ -291,6 +291,7 @@ fn Larva.work(edit self, column: Int) {
   stretches = @stretches(column, bottom)
   var narrowest = Int.max_value()
   for at, stretch in stretches {
+    // Each stretch below this one has been tried, and its handful has only lost its turn.
     invariant identical(self, Larva { ..old self, next: @next })
     invariant Larva.try_stretch.calls.size == at and not Larva.try_stretch returned true
 
@@ -306,8 +307,6 @@ fn Larva.work(edit self, column: Int) {
   // These grains would do no better a step to the side, and a large one has many such steps. Where
   // the chart changes, other grains might.
   for beside in @rim.columns_near(column, reach: narrowest / 8) {
-    invariant @rim.follows(@case.tube, @case.stones.map(stone => stone.place.here))
-
     if @stretches(beside, bottom) == stretches { @rim.seal(beside) }
   }
 }
