@@ -382,6 +382,13 @@ pub fn build(
 
     count = builder.case.stones.size
     builder.work(column)
+
+    // A turn that finds a mix empty cements nothing, so no grain is replaced. Without this, the
+    // proof takes a long search.
+    prove if builder.ran_out_of is some(symbol) {
+      builder.case.stones.size == count and builder.loose_of(symbol) == 0
+    }
+
     if source is some(pit) and builder.case.stones.get(count) is some(added) {
       builder.replace(added.grain.symbol, pit)
     }
